@@ -1,0 +1,26 @@
+// A gift at some position and rotation, whether or not it's allowed there.
+import ./gifts { Gift }
+import ./grid { Offset, Rotation, Square }
+
+pub data Placement { gift: Gift, at: Square, rotation: Rotation = :upright }
+
+// Where a part of the gift's shape lands, or none if that's off the grid.
+pub fn Placement.square_of(self, part: Offset) -> Square? { @at.moved(part.rotated(@rotation)) }
+
+pub fn Placement.covers(self, square: Square) -> Bool {
+  @gift.shape().any(part => @square_of(part) == square)
+}
+
+pub fn Placement.squares(self) -> List<Square> {
+  claim every square: Square { result.has(square) == @covers(square) }
+
+  @gift.shape().filter_map(part => @square_of(part))
+}
+
+// Every position and rotation of a gift.
+pub fn all_placements(gift: Gift) -> List<Placement> {
+  claim every placement: Placement { result.has(placement) == (placement.gift == gift) }
+
+  squares = grid.all_squares()
+  Rotation.all.flat_map(rotation => squares.map(at => Placement { gift, at, rotation }))
+}
