@@ -48,6 +48,12 @@ pub fn Square.moved(self, offset: Offset) -> Square? {
 // A step goes along a row or a column, so squares that meet at a corner are two steps apart.
 pub fn Square.steps_to(self, other: Square) -> Int { (@x - other.x).abs() + (@y - other.y).abs() }
 
+pub fn Square.neighbors(self) -> List<Square> {
+  claim every other: Square { result.has(other) == (@steps_to(other) == 1) }
+
+  directions.filter_map(direction => @moved(direction))
+}
+
 // Every square, in reading order.
 pub fn all_squares() -> List<Square> {
   claim every square: Square { result.has(square) }
@@ -73,4 +79,18 @@ pub fn SquareSet.add(edit self, added: Square) {
   claim every square: Square { @has(square) == (square == added or (old self).has(square)) }
 
   @members[added.index()] = true
+}
+
+pub fn SquareSet.add_all(edit self, added: [Square]) {
+  claim every square: Square {
+    @has(square) == (added.has(square) or (old self).has(square))
+  }
+
+  for done, next in added {
+    invariant every square: Square {
+      @has(square) == (added[..done].has(square) or (old self).has(square))
+    }
+
+    @add(next)
+  }
 }

@@ -1,0 +1,66 @@
+// The floor plans. In a match, both palaces have the same one.
+import ./grid { Offset, Square }
+
+pub type Tile = parquet | doorway | sunlit | warm | domed | masonry | hearth
+
+table tile_marked(mark: u8) -> Tile {
+  'D'  => :doorway
+  's'  => :sunlit
+  'w'  => :warm
+  'o'  => :domed
+  '#'  => :masonry
+  'H'  => :hearth
+  else => :parquet
+}
+
+pub type Plan = summer | winter | folly
+
+fn Plan.drawing(self) -> Str {
+  match self {
+    :summer => """
+      .ss..ss.
+      ........
+      w..oo..s
+      Hw.oo..s
+      w.......
+      ....D...
+      """
+    :winter => """
+      #..wHw.#
+      s..www..
+      s.......
+      ..oo...s
+      ..oo...s
+      #....D.#
+      """
+    :folly => """
+      .sss.###
+      .oo..wH#
+      .oo..www
+      s.......
+      s......s
+      ...D...s
+      """
+  }
+}
+
+const layouts: List<List<List<Tile>>> =
+  Plan.all.map(plan => plan.drawing().lines().map(line => line.bytes.map(tile_marked)))
+
+pub fn Plan.tile(self, square: Square) -> Tile { layouts[Int(self)][square.y][square.x] }
+
+const doorways: List<Square> = Plan.all.map(
+  plan => grid.all_squares().first_where(square => plan.tile(square) == :doorway)
+    else panic("every plan has a door")
+)
+
+// The square just inside the door, where every path begins.
+pub fn Plan.doorway(self) -> Square { doorways[Int(self)] }
+
+pub fn Plan.is_floor(self, square: Square) -> Bool { @tile(square) is not (:masonry | :hearth) }
+
+// Whether there's no more floor on that side of a square.
+pub fn Plan.ends_at(self, square: Square, side: Offset) -> Bool {
+  beyond = square.moved(side) else return true
+  not @is_floor(beyond)
+}
