@@ -1,0 +1,113 @@
+// A match: whose turn it is, what has been sent, and who has lost.
+import ./gifts { Gift }
+import ./palace { Palace }
+import ./placement { Placement }
+import ./plans { Plan }
+
+pub type Queen = you | rival
+
+pub table Queen.other(self) -> Queen {
+  :you   => :rival
+  :rival => :you
+}
+
+// What the queen whose turn it is has before her.
+pub type Phase = choosing | placing(Gift) | lost(Gift)
+
+pub type Move = send(Gift) | place(Placement)
+
+pub type Exchange {
+  pub readonly yours: Palace,
+  pub readonly hers: Palace,
+  pub readonly sent: List<Gift>,
+  pub readonly turn: Queen,
+  pub readonly phase: Phase,
+}
+  // Each item in the catalog is sent once at most.
+  claim every later in 0..@sent.size {
+    every earlier in 0..later { @sent[earlier] != @sent[later] }
+  }
+  // A queen loses only when every position and rotation of her present fails, and is never left
+  // trying to place one that has nowhere to go.
+  claim if @phase is :lost(gift) {
+    (if @turn == :you { @yours } else { @hers }).has_no_place_for(gift)
+  }
+  claim if @phase is :placing(gift) {
+    not (if @turn == :you { @yours } else { @hers }).has_no_place_for(gift)
+  }
+  // No present is refused, and none appears that wasn't sent.
+  claim every gift: Gift {
+    @sent.has(gift)
+      == (shows(@yours, gift)
+        or shows(@hers, gift)
+        or @phase == :placing(gift)
+        or @phase == :lost(gift))
+  }
+  claim @sent.size
+    == @yours.displays.size + @hers.displays.size + (if @phase == :choosing { 0 } else { 1 })
+
+spec fn shows(palace: Palace, gift: Gift) -> Bool {
+  any display in palace.displays { display.gift == gift }
+}
+
+// The rival starts it.
+pub fn Exchange.new(plan: Plan) -> Exchange {
+  Exchange { yours: Palace(plan), hers: Palace(plan), sent: [], turn: :rival, phase: :choosing }
+}
+
+pub fn Exchange.palace_of(self, queen: Queen) -> read Palace {
+  if queen == :you { @yours } else { @hers }
+}
+
+// The gifts that can still be sent.
+pub fn Exchange.catalog(self) -> List<Gift> {
+  claim every gift: Gift { result.has(gift) != @sent.has(gift) }
+
+  Gift.all.filter(gift => not @sent.has(gift))
+}
+
+// Makes a move for the queen whose turn it is. Returns false, and changes nothing, if she may not.
+pub fn Exchange.play(edit self, move: Move) -> Bool {
+  claim if not result { identical(self, old self) }
+  claim if old @phase is :lost(_) { not result }
+
+  match move {
+    :send(gift) => @send(gift)
+    :place(new) => @place(new)
+  }
+}
+
+fn Exchange.send(edit self, gift: Gift) -> Bool {
+  claim result == (old @phase == :choosing and not (old @sent).has(gift))
+  claim identical(@yours, old @yours) and identical(@hers, old @hers)
+  claim if result {
+    @sent == old @sent + [gift]
+      and @turn != old @turn
+      and (@phase == :placing(gift) or @phase == :lost(gift))
+  }
+
+  if @phase != :choosing or @sent.has(gift) { return false }
+  receiver = @turn.other()
+  has_room = @palace_of(receiver).has_room_for(gift)
+  @sent.push(gift)
+  @turn = receiver
+  @phase = if has_room { :placing(gift) } else { :lost(gift) }
+  true
+}
+
+fn Exchange.place(edit self, new: Placement) -> Bool {
+  claim result
+    == (old @phase == :placing(new.gift) and (old self).palace_of(@turn).would_accept(new))
+  claim @turn == old @turn and @sent == old @sent
+  claim identical(@palace_of(@turn.other()), (old self).palace_of(@turn.other()))
+  claim if result {
+    @phase == :choosing
+      and @palace_of(@turn).displays == (old self).palace_of(@turn).displays + [new]
+  }
+
+  if @phase != :placing(new.gift) { return false }
+  after = @palace_of(@turn).showing(new) else return false
+  if @turn == :you { @yours = after } else { @hers = after }
+  @phase = :choosing
+  true
+}

@@ -1,0 +1,70 @@
+import ./grid { Column, Rotation, Row, Square }
+
+fn put(gift: Gift, x: Column, y: Row, rotation: Rotation = :upright) -> Placement {
+  Placement { gift, at: Square { x, y }, rotation }
+}
+
+// What the Summer Palace says to `new`, once it has the others.
+fn verdict(others: [Placement], new: Placement) -> Objection? {
+  var palace = Palace(:summer)
+  for other in others {
+    palace = palace.showing(other) else panic("the test's own gifts don't fit")
+  }
+
+  palace.objection_to(new)
+}
+
+test "a gift stays inside the walls, and off the hearth and the other gifts" {
+  expect verdict([], put(:peacock, 7, 1)) == :in_the_wall
+  expect verdict([], put(:peacock, 1, 3)) == :in_the_wall
+  expect verdict([put(:cake, 2, 4)], put(:peacock, 2, 2)) == :collides(:cake)
+}
+
+test "an organ needs a wall behind it, and not just beside it" {
+  expect verdict([], put(:organ, 3, 0)) is none
+  expect verdict([], put(:organ, 6, 2)) == :lacks(:wall)
+  expect verdict([], put(:organ, 7, 2, rotation: :quarter)) is none
+}
+
+test "it's the giraffe's head that has to be under the dome" {
+  expect verdict([], put(:giraffe, 3, 3)) is none
+  expect verdict([], put(:giraffe, 4, 1)) == :lacks(:headroom)
+}
+
+test "one square of sunlight or warmth is enough, and is too much for the ice swan" {
+  expect verdict([], put(:parrot, 2, 0)) is none
+  expect verdict([], put(:parrot, 3, 0)) == :lacks(:window)
+  expect verdict([], put(:crocodile, 2, 3)) is none
+  expect verdict([], put(:crocodile, 3, 3)) == :lacks(:warmth)
+  expect verdict([], put(:ice_swan, 2, 3)) == :lacks(:cool)
+  expect verdict([], put(:ice_swan, 6, 3)) == :lacks(:cool)
+  expect verdict([], put(:ice_swan, 3, 3)) is none
+}
+
+test "noise carries two steps, whichever gift came first" {
+  expect verdict([put(:organ, 3, 0)], put(:peacock, 3, 3)) == :suffers(:organ, :noisy)
+  expect verdict([put(:peacock, 3, 3)], put(:organ, 3, 0)) == :disturbs(:peacock, :noisy)
+  expect verdict([put(:organ, 3, 0)], put(:peacock, 2, 4)) is none
+}
+
+test "a hungry gift eats what's beside it, but not across a corner" {
+  expect verdict([put(:cheese, 3, 2)], put(:poet, 5, 2)) == :disturbs(:cheese, :hungry)
+  expect verdict([put(:poet, 5, 2)], put(:cheese, 3, 2)) == :suffers(:poet, :hungry)
+  expect verdict([put(:cheese, 3, 2)], put(:poet, 5, 3)) is none
+}
+
+test "nothing stands in the doorway" { expect verdict([], put(:peacock, 4, 4)) == :blocks_the_door }
+
+test "a new gift can't cut off an old one, or go where nobody can reach it" {
+  alcove = [put(:portrait, 6, 0), put(:peacock, 5, 1, rotation: :quarter)]
+  expect verdict(alcove, put(:poet, 7, 3, rotation: :three_quarters)) == :cuts_off(:portrait)
+
+  fence = [put(:peacock, 5, 1, rotation: :quarter), put(:poet, 7, 3, rotation: :three_quarters)]
+  expect verdict(fence, put(:portrait, 6, 0)) == :cuts_off(:portrait)
+}
+
+test "the tapestry has four places along the top wall, and two along the right" {
+  places = Palace(:summer).places_for(:tapestry)
+  expect places.map(place => (place.at.x, place.at.y))
+    == [(2, 0), (3, 0), (4, 0), (5, 0), (7, 2), (7, 3)]
+}
