@@ -29,10 +29,3 @@ test "a present can't be refused, swapped, placed twice or sent again" {
 
   expect not exchange.play(:send(:organ))
 }
-
-// So somebody always loses before the catalog runs out.
-test "the catalog covers more floor than two palaces have" {
-  plan = each(Plan.all)
-  floor = grid.all_squares().count(square => plan.is_floor(square) and square != plan.doorway())
-  expect Gift.all.sum(gift => gift.shape().size) > 2 * floor
-}

@@ -16,7 +16,7 @@ pub table Gift | outline: Str  | demands: [Demand]  | habits: [Habit] {
   orange_tree  | "###/.@./.#." | [:window, :safety] | []
   chandelier   | ".#./.@./###" | [:headroom]        | []
   crocodile    | "#.../#@##"   | [:warmth]          | [:hungry]
-  tapestry     | "##@##"       | [:wall]            | []
+  tapestry     | "#@##"        | [:wall]            | []
   telescope    | ".##/#@./.#." | [:window]          | []
   cannon       | "#@#/##."     | [:cool]            | [:noisy]
   python       | "##../.@##"   | [:warmth, :quiet]  | []

@@ -1,7 +1,7 @@
 // The grid that every palace is laid out on. x runs to the right, and y runs down.
 
-pub const columns = 8
-pub const rows = 6
+pub const columns = 9
+pub const rows = 7
 
 pub type Column = Int where 0 <= it < columns
 pub type Row = Int where 0 <= it < rows

@@ -15,15 +15,15 @@ fn verdict(others: [Placement], new: Placement) -> Objection? {
 }
 
 test "a gift stays inside the walls, and off the hearth and the other gifts" {
-  expect verdict([], put(:peacock, 7, 1)) == :in_the_wall
+  expect verdict([], put(:peacock, 8, 1)) == :in_the_wall
   expect verdict([], put(:peacock, 1, 3)) == :in_the_wall
-  expect verdict([put(:cake, 2, 4)], put(:peacock, 2, 2)) == :collides(:cake)
+  expect verdict([put(:cake, 3, 4)], put(:peacock, 3, 2)) == :collides(:cake)
 }
 
 test "an organ needs a wall behind it, and not just beside it" {
   expect verdict([], put(:organ, 3, 0)) is none
-  expect verdict([], put(:organ, 6, 2)) == :lacks(:wall)
-  expect verdict([], put(:organ, 7, 2, rotation: :quarter)) is none
+  expect verdict([], put(:organ, 7, 2)) == :lacks(:wall)
+  expect verdict([], put(:organ, 8, 2, rotation: :quarter)) is none
 }
 
 test "it's the giraffe's head that has to be under the dome" {
@@ -37,7 +37,7 @@ test "one square of sunlight or warmth is enough, and is too much for the ice sw
   expect verdict([], put(:crocodile, 2, 3)) is none
   expect verdict([], put(:crocodile, 3, 3)) == :lacks(:warmth)
   expect verdict([], put(:ice_swan, 2, 3)) == :lacks(:cool)
-  expect verdict([], put(:ice_swan, 6, 3)) == :lacks(:cool)
+  expect verdict([], put(:ice_swan, 7, 3)) == :lacks(:cool)
   expect verdict([], put(:ice_swan, 3, 3)) is none
 }
 
@@ -53,18 +53,24 @@ test "a hungry gift eats what's beside it, but not across a corner" {
   expect verdict([put(:cheese, 3, 2)], put(:poet, 5, 3)) is none
 }
 
-test "nothing stands in the doorway" { expect verdict([], put(:peacock, 4, 4)) == :blocks_the_door }
+test "nothing stands in the doorway" { expect verdict([], put(:peacock, 4, 5)) == :blocks_the_door }
 
 test "a new gift can't cut off an old one, or go where nobody can reach it" {
-  alcove = [put(:portrait, 6, 0), put(:peacock, 5, 1, rotation: :quarter)]
-  expect verdict(alcove, put(:poet, 7, 3, rotation: :three_quarters)) == :cuts_off(:portrait)
+  alcove = [put(:portrait, 7, 0), put(:peacock, 6, 1, rotation: :quarter)]
+  expect verdict(alcove, put(:poet, 8, 3, rotation: :three_quarters)) == :cuts_off(:portrait)
 
-  fence = [put(:peacock, 5, 1, rotation: :quarter), put(:poet, 7, 3, rotation: :three_quarters)]
-  expect verdict(fence, put(:portrait, 6, 0)) == :cuts_off(:portrait)
+  fence = [put(:peacock, 6, 1, rotation: :quarter), put(:poet, 8, 3, rotation: :three_quarters)]
+  expect verdict(fence, put(:portrait, 7, 0)) == :cuts_off(:portrait)
 }
 
-test "the tapestry has four places along the top wall, and two along the right" {
+test "the tapestry's places are along each stretch of wall that's long enough" {
   places = Palace(:summer).places_for(:tapestry)
-  expect places.map(place => (place.at.x, place.at.y))
-    == [(2, 0), (3, 0), (4, 0), (5, 0), (7, 2), (7, 3)]
+
+  // Those are the top wall, the right, the bottom on each side of the door, and none by the hearth.
+  expect Rotation.all.map(rotation => places.count(place => place.rotation == rotation))
+    == [6, 4, 2, 0]
+}
+
+test "an empty palace has room for any gift" {
+  expect Palace(each(Plan.all)).has_room_for(each(Gift.all))
 }

@@ -16,6 +16,6 @@ test "the parts that are off the grid cover nothing" {
 
 test "each position and rotation is listed once" {
   placements = all_placements(:giraffe)
-  expect placements.size == 8 * 6 * 4
+  expect placements.size == 9 * 7 * 4
   expect Set.of(placements).size == placements.size
 }

@@ -18,28 +18,31 @@ pub type Plan = summer | winter | folly
 fn Plan.drawing(self) -> Str {
   match self {
     :summer => """
-      .ss..ss.
-      ........
-      w..oo..s
-      Hw.oo..s
-      w.......
-      ....D...
+      .ss..ss..
+      ww.......
+      Hw.oo...s
+      Hw.oo...s
+      ww......s
+      .........
+      .ss.D....
       """
     :winter => """
-      #..wHw.#
-      s..www..
-      s.......
-      ..oo...s
-      ..oo...s
-      #....D.#
+      ..wHHw...
+      s.wwww..s
+      s.......s
+      .........
+      s....oo.s
+      s....oo.s
+      ..D......
       """
     :folly => """
-      .sss.###
-      .oo..wH#
-      .oo..www
-      s.......
-      s......s
-      ...D...s
+      .sss..wH#
+      ......wH#
+      s.oo..www
+      s.oo.....
+      ........s
+      ........s
+      #.ss..D..
       """
   }
 }

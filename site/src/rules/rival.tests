@@ -1,0 +1,38 @@
+import ./grid { Square }
+
+fn after(moves: [Move]) -> Exchange {
+  var exchange = Exchange(:summer)
+  for move in moves { expect exchange.play(move) }
+  exchange
+}
+
+const giraffe = Placement { gift: :giraffe, at: Square { x: 3, y: 3 } }
+
+test "every rival opens with the giraffe in the Summer Palace" {
+  expect each(Rival.all).next_move(Exchange(:summer), 0) == :send(:giraffe)
+}
+
+test "she doesn't move on your turn" {
+  expect Rival.shrewd.next_move(after([:send(:giraffe)]), 0) is none
+}
+
+test "she notices that you've used up the dome" {
+  cannon = Placement { gift: :cannon, at: Square { x: 4, y: 2 } }
+  cheese = Placement { gift: :cheese, at: Square { x: 7, y: 5 } }
+  exchange = after([:send(:cannon), :place(cannon), :send(:cheese), :place(cheese)])
+  expect most_troublesome(exchange) is some(:giraffe | :chandelier)
+}
+
+test "a rival who thinks leaves room for every gift when she can, and the careless one may not" {
+  set_time_limit(120s)
+  start = after([:send(:giraffe), :place(giraffe), :send(:elephant)])
+  expect [0, 1, 2, 3, 4, 5, 6, 7].any(seed => count_shut_out(start, :careless, seed) > 0)
+  expect count_shut_out(start, :shrewd, 1) == 0
+  expect count_shut_out(start, :merciless, 1) == 0
+}
+
+// How many gifts in the catalog her palace has no place for, once she has placed and sent.
+fn count_shut_out(take exchange: Exchange, rival: Rival, seed: Int) -> Int {
+  while rival.next_move(exchange, seed) is some(move) { expect exchange.play(move) }
+  exchange.catalog().count(gift => not exchange.hers.has_room_for(gift))
+}
