@@ -11,8 +11,19 @@ pub table Queen.other(self) -> Queen {
   :rival => :you
 }
 
-// What the queen whose turn it is has before her.
-pub type Phase = choosing | placing(Gift) | lost(Gift)
+// What the queen whose turn it is has before her. There's a truce if the whole catalog is on
+// display.
+pub type Phase = choosing | placing(Gift) | lost(Gift) | truce
+
+// The present that has been sent, and isn't on display.
+pub fn Phase.present(self) -> Gift? {
+  match self {
+    :placing(gift) | :lost(gift) => gift
+    :choosing | :truce => none
+  }
+}
+
+pub fn Phase.is_over(self) -> Bool { self is (:lost(_) | :truce) }
 
 pub type Move = send(Gift) | place(Placement)
 
@@ -37,14 +48,18 @@ pub type Exchange {
   }
   // No present is refused, and none appears that wasn't sent.
   claim every gift: Gift {
-    @sent.has(gift)
-      == (shows(@yours, gift)
-        or shows(@hers, gift)
-        or @phase == :placing(gift)
-        or @phase == :lost(gift))
+    @sent.has(gift) == (shows(@yours, gift) or shows(@hers, gift) or @phase.present() == gift)
   }
   claim @sent.size
-    == @yours.displays.size + @hers.displays.size + (if @phase == :choosing { 0 } else { 1 })
+    == @yours.displays.size + @hers.displays.size + (if @phase.present() is none { 0 } else { 1 })
+  // A queen is never left choosing from nothing, and nobody escapes by a truce while a gift is
+  // left.
+  claim if @phase == :choosing {
+    any gift: Gift { not @sent.has(gift) }
+  }
+  claim if @phase == :truce {
+    every gift: Gift { @sent.has(gift) }
+  }
 
 spec fn shows(palace: Palace, gift: Gift) -> Bool {
   any display in palace.displays { display.gift == gift }
@@ -69,7 +84,7 @@ pub fn Exchange.catalog(self) -> List<Gift> {
 // Makes a move for the queen whose turn it is. Returns false, and changes nothing, if she may not.
 pub fn Exchange.play(edit self, move: Move) -> Bool {
   claim if not result { identical(self, old self) }
-  claim if old @phase is :lost(_) { not result }
+  claim if (old @phase).is_over() { not result }
 
   match move {
     :send(gift) => @send(gift)
@@ -101,13 +116,14 @@ fn Exchange.place(edit self, new: Placement) -> Bool {
   claim @turn == old @turn and @sent == old @sent
   claim identical(@palace_of(@turn.other()), (old self).palace_of(@turn.other()))
   claim if result {
-    @phase == :choosing
+    @phase.present() is none
       and @palace_of(@turn).displays == (old self).palace_of(@turn).displays + [new]
   }
 
   if @phase != :placing(new.gift) { return false }
   after = @palace_of(@turn).showing(new) else return false
+  is_last = @catalog().is_empty()
   if @turn == :you { @yours = after } else { @hers = after }
-  @phase = :choosing
+  @phase = if is_last { :truce } else { :choosing }
   true
 }

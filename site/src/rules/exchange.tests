@@ -1,7 +1,7 @@
-import ./grid { Square }
+import ./samples { put }
 
-const organ = Placement { gift: :organ, at: Square { x: 3, y: 0 } }
-const cake = Placement { gift: :cake, at: Square { x: 3, y: 3 } }
+const organ = put(:organ, 3, 0)
+const cake = put(:cake, 3, 3)
 
 test "each queen places her present, and then sends one back" {
   var exchange = Exchange(:summer)
@@ -21,11 +21,18 @@ test "a present can't be refused, swapped, placed twice or sent again" {
   expect not exchange.play(:send(:cake))
   expect not exchange.play(:place(cake))
   expect exchange.play(:place(organ))
-  expect not exchange.play(:place(Placement {
-    gift: :organ,
-    at: Square { x: 7, y: 3 },
-    rotation: :quarter,
-  }))
+  expect not exchange.play(:place(put(:organ, 8, 4, rotation: :quarter)))
 
   expect not exchange.play(:send(:organ))
+}
+
+test "a queen who has no place for her present has lost, and nothing more can be played" {
+  var exchange = samples.after(samples.exchanging([put(:cannon, 4, 2), put(:cheese, 7, 5)]))
+  expect exchange.play(:send(:giraffe))
+  expect (exchange.turn, exchange.phase) == (:you, :lost(:giraffe))
+  expect not exchange.play(:send(:cake))
+}
+
+test "there's a truce once the whole catalog is on display" {
+  expect samples.after(samples.whole_catalog()).phase == :truce
 }

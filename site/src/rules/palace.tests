@@ -1,8 +1,5 @@
-import ./grid { Column, Rotation, Row, Square }
-
-fn put(gift: Gift, x: Column, y: Row, rotation: Rotation = :upright) -> Placement {
-  Placement { gift, at: Square { x, y }, rotation }
-}
+import ./grid { Rotation }
+import ./samples { put }
 
 // What the Summer Palace says to `new`, once it has the others.
 fn verdict(others: [Placement], new: Placement) -> Objection? {

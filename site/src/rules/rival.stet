@@ -15,7 +15,7 @@ pub fn Rival.next_move(self, exchange: Exchange, seed: Int) -> Move? {
   match exchange.phase {
     :choosing => :send(try most_troublesome(exchange))
     :placing(gift) => :place(try @choose_place(exchange, gift, seed))
-    :lost(_) => none
+    :lost(_) | :truce => none
   }
 }
 

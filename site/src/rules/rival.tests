@@ -1,12 +1,6 @@
-import ./grid { Square }
+import ./samples { after, put }
 
-fn after(moves: [Move]) -> Exchange {
-  var exchange = Exchange(:summer)
-  for move in moves { expect exchange.play(move) }
-  exchange
-}
-
-const giraffe = Placement { gift: :giraffe, at: Square { x: 3, y: 3 } }
+const giraffe = put(:giraffe, 3, 3)
 
 test "every rival opens with the giraffe in the Summer Palace" {
   expect each(Rival.all).next_move(Exchange(:summer), 0) == :send(:giraffe)
@@ -17,8 +11,8 @@ test "she doesn't move on your turn" {
 }
 
 test "she notices that you've used up the dome" {
-  cannon = Placement { gift: :cannon, at: Square { x: 4, y: 2 } }
-  cheese = Placement { gift: :cheese, at: Square { x: 7, y: 5 } }
+  cannon = put(:cannon, 4, 2)
+  cheese = put(:cheese, 7, 5)
   exchange = after([:send(:cannon), :place(cannon), :send(:cheese), :place(cheese)])
   expect most_troublesome(exchange) is some(:giraffe | :chandelier)
 }

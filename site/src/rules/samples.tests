@@ -1,0 +1,46 @@
+// Placements and whole matches for the other tests to use. They're all in the Summer Palace.
+import ./exchange { Exchange, Move }
+import ./gifts { Gift }
+import ./grid { Column, Rotation, Row, Square }
+import ./placement { Placement }
+
+pub fn put(gift: Gift, x: Column, y: Row, rotation: Rotation = :upright) -> Placement {
+  Placement { gift, at: Square { x, y }, rotation }
+}
+
+// The moves that send and place each of these in turn. The first goes in your palace.
+pub fn exchanging(placements: [Placement]) -> List<Move> {
+  placements.flat_map(placement => [Move.send(placement.gift), Move.place(placement)])
+}
+
+pub fn after(moves: [Move]) -> Exchange {
+  var exchange = Exchange(:summer)
+  for move in moves { expect exchange.play(move) }
+  exchange
+}
+
+// With great care, two queens can display the whole catalog between them.
+pub fn whole_catalog() -> List<Move> {
+  exchanging([
+    put(:python, 1, 1),
+    put(:giraffe, 3, 3, rotation: :quarter),
+    put(:ice_swan, 2, 5, rotation: :half),
+    put(:cheese, 4, 1, rotation: :quarter),
+    put(:poet, 8, 1, rotation: :three_quarters),
+    put(:orange_tree, 6, 1),
+    put(:elephant, 0, 5, rotation: :three_quarters),
+    put(:harp, 2, 1, rotation: :quarter),
+    put(:cake, 6, 4),
+    put(:crocodile, 2, 4, rotation: :half),
+    put(:chandelier, 4, 1, rotation: :half),
+    put(:telescope, 7, 2, rotation: :half),
+    put(:gondola, 8, 5, rotation: :three_quarters),
+    put(:organ, 1, 6, rotation: :half),
+    put(:peacock, 6, 1, rotation: :half),
+    put(:parrot, 8, 4, rotation: :half),
+    put(:cannon, 6, 5),
+    put(:tapestry, 7, 6, rotation: :half),
+    put(:portrait, 1, 3, rotation: :three_quarters),
+    put(:clock, 7, 5, rotation: :quarter),
+  ])
+}
