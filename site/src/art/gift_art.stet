@@ -1,0 +1,104 @@
+// A gift on its rug, which shows the squares that it covers.
+import ../rules/gifts { Gift }
+import ../rules/grid { Offset }
+import ./brush { square_size }
+import ./menagerie
+import ./treasury
+
+// A gift by itself. All are drawn to the same scale, in a box that's four squares each way.
+pub view GiftPicture(gift: Gift) {
+  shape = gift.shape()
+  middle_x = midpoint(shape.map(part => Int(part.x)))
+  middle_y = midpoint(shape.map(part => Int(part.y)))
+
+  <svg class="gift-picture" viewBox="{middle_x - 80} {middle_y - 80} 160 160" aria-hidden="true">
+    <GiftArt gift={gift}/>
+  </svg>
+}
+
+fn midpoint(squares: [Int]) -> Int {
+  ((squares.min() else 0) + (squares.max() else 0)) * square_size / 2
+}
+
+// The middle of the square that the gift is held by is at the origin.
+pub view GiftArt(gift: Gift) {
+  shape = gift.shape()
+  left = (shape.map(part => Int(part.x)).min() else 0) * square_size - square_size / 2
+  top = shape[0].y * square_size - square_size / 2
+  rug = rug_path(shape)
+  hue = rug_hue(gift)
+
+  <g stroke-linejoin="round" stroke-linecap="round">
+    <path class="rug-edge" d={rug} stroke="hsl({hue} 35% 42%)" stroke-width="11"/>
+    <path d={rug} fill="hsl({hue} 48% 82%)" stroke="hsl({hue} 48% 82%)" stroke-width="8"/>
+    for i, part in shape key i {
+      <rect
+        x={part.x * square_size - 16}
+        y={part.y * square_size - 16}
+        width="32"
+        height="32"
+        rx="3"
+        fill="hsl({hue} 52% 87%)"
+      />
+    }
+    <g transform="translate({left} {top})" stroke={brush.ink} stroke-width="1.3">
+      <Drawing gift={gift}/>
+    </g>
+  </g>
+}
+
+// A patch for each square, each pair of squares and each block of four. Together they make the
+// whole shape with a margin round it, which the rug's thick stroke then rounds off.
+fn rug_path(shape: [Offset]) -> Text {
+  reach = 13
+  var path = ""
+  for part in shape {
+    for (across, down) in [(0, 0), (1, 0), (0, 1), (1, 1)] {
+      corners = [(across, 0), (0, down), (across, down)]
+      if not corners.all(((x, y)) => shape.has(Offset { x: part.x + x, y: part.y + y })) {
+        continue
+      }
+
+      (width, height) = (across * square_size + 2 * reach, down * square_size + 2 * reach)
+      path.add(
+        "M{part.x * square_size - reach} {part.y * square_size - reach}h{width}v{height}h{-width}z"
+      )
+    }
+  }
+
+  path
+}
+
+table rug_hue(gift: Gift) -> Int {
+  :giraffe or :cake or :clock                      => 165
+  :organ or :crocodile or :telescope               => 350
+  :peacock or :python or :cannon                   => 20
+  :elephant or :poet or :tapestry                  => 95
+  :gondola or :orange_tree or :parrot or :portrait => 205
+  :harp or :chandelier or :ice_swan or :cheese     => 265
+}
+
+view Drawing(gift: Gift) {
+  match gift {
+    :giraffe => <menagerie.Giraffe/>
+    :peacock => <menagerie.Peacock/>
+    :elephant => <menagerie.Elephant/>
+    :crocodile => <menagerie.Crocodile/>
+    :python => <menagerie.Python/>
+    :parrot => <menagerie.Parrot/>
+    :poet => <menagerie.Poet/>
+    :orange_tree => <menagerie.OrangeTree/>
+    :organ => <treasury.Organ/>
+    :gondola => <treasury.Gondola/>
+    :harp => <treasury.Harp/>
+    :chandelier => <treasury.Chandelier/>
+    :tapestry => <treasury.Tapestry/>
+    :telescope => <treasury.Telescope/>
+    :cannon => <treasury.Cannon/>
+    :ice_swan => <treasury.IceSwan/>
+    :cake => <treasury.Cake/>
+    :portrait => <treasury.Portrait/>
+    :clock => <treasury.Clock/>
+    :cheese => <treasury.Cheese/>
+  }
+}

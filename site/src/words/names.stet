@@ -1,0 +1,17 @@
+// What the page calls the gifts and their demands.
+import ../rules/gifts { Demand, Gift, Habit }
+
+// The name that follows "the" in a sentence.
+pub fn noun(gift: Gift) -> Text { gift.name.replace("_", " ") }
+
+pub fn title(gift: Gift) -> Text { capitalized(noun(gift)) }
+
+pub fn with_article(gift: Gift) -> Text {
+  article = if gift.name[0] is ('a' | 'e' | 'i' | 'o' | 'u') { "an" } else { "a" }
+  "{article} {noun(gift)}"
+}
+
+pub fn capitalized(words: Str) -> Text { "{words[..1].upper_ascii()}{words[1..]}" }
+
+expect title(:ice_swan) == "Ice swan"
+expect with_article(:orange_tree) == "an orange tree" and with_article(:harp) == "a harp"
