@@ -1,13 +1,16 @@
-import ./art/gift_art { GiftPicture }
-import ./rules/gifts { Gift }
-import ./words/names
+import ./views/realm { Realm }
 
 view Page() {
-  <main class="row">
-    for gift in Gift.all {
-      <figure style.width="220px">
-        <GiftPicture gift={gift}/><figcaption>{names.title(gift)}</figcaption>
-      </figure>
-    }
-  </main>
+  <div class="court light">
+    <header>
+      <hgroup>
+        <h1>"With the Queen’s Compliments"</h1>
+        <p>"Display every present. Send back something worse."</p>
+      </hgroup>
+    </header>
+    <main>
+      <Realm queen={:you}/>
+      <Realm queen={:rival}/>
+    </main>
+  </div>
 }

@@ -52,10 +52,8 @@ const layouts: List<List<List<Tile>>> =
 
 pub fn Plan.tile(self, square: Square) -> Tile { layouts[Int(self)][square.y][square.x] }
 
-const doorways: List<Square> = Plan.all.map(
-  plan => grid.all_squares().first_where(square => plan.tile(square) == :doorway)
-    else panic("every plan has a door")
-)
+const doorways: List<Square> =
+  Plan.all.map(plan => plan.squares_of(:doorway).first() else panic("every plan has a door"))
 
 // The square just inside the door, where every path begins.
 pub fn Plan.doorway(self) -> Square { doorways[Int(self)] }
@@ -66,4 +64,8 @@ pub fn Plan.is_floor(self, square: Square) -> Bool { @tile(square) is not (:maso
 pub fn Plan.ends_at(self, square: Square, side: Offset) -> Bool {
   beyond = square.moved(side) else return true
   not @is_floor(beyond)
+}
+
+pub fn Plan.squares_of(self, tile: Tile) -> List<Square> {
+  grid.all_squares().filter(square => @tile(square) == tile)
 }

@@ -1,5 +1,14 @@
-// What the page calls the gifts and their demands.
-import ../rules/gifts { Demand, Gift, Habit }
+// What the page calls the queens and the gifts.
+import ../rules/exchange { Queen }
+import ../rules/gifts { Gift }
+import ../rules/rival { Rival }
+
+pub table queen_name(queen: Queen, rival: Rival) -> Str {
+  :you   | _          => "Adelaide"
+  :rival | :careless  => "Philippa"
+  :rival | :shrewd    => "Hortensia"
+  :rival | :merciless => "Brunhilde"
+}
 
 // The name that follows "the" in a sentence.
 pub fn noun(gift: Gift) -> Text { gift.name.replace("_", " ") }

@@ -1,0 +1,20 @@
+/* The width follows the window's height too, so that a whole match is in view where it can be. */
+.court {
+  max-width: clamp(72rem, 178dvh, 104rem);
+  margin-inline: auto;
+  padding: 0.6rem 1.25rem 1rem;
+  background: none;
+  color: var(--paper);
+}
+
+header { display: flex; flex-wrap: wrap; align-items: center; justify-content: space-between; gap: 0.5rem 1rem; margin-bottom: 0.6rem }
+hgroup { display: flex; flex-flow: row wrap; align-items: baseline; gap: 0 1rem }
+h1 { margin: 0; color: var(--gold); font-size: clamp(1.4rem, 6vw, 1.85rem); font-style: italic; font-weight: normal }
+hgroup p { margin: 0; color: var(--paper-shade) }
+
+main {
+  display: grid;
+  grid-template-columns: minmax(0, 1fr) minmax(19rem, 0.66fr) minmax(0, 1fr);
+  grid-template-areas: "yours desk hers" "below below below";
+  gap: 0.8rem 1.25rem;
+}

@@ -1,0 +1,19 @@
+// A match as its settings and its moves. All else about it is worked out by playing them again.
+import ./exchange { Exchange, Move }
+import ./plans { Plan }
+import ./rival { Rival, most_troublesome }
+
+pub data Record { plan: Plan, rival: Rival, seed: Int, moves: List<Move> }
+
+// A new match begins with her first present already at your door.
+pub fn Record.new(plan: Plan, rival: Rival, seed: Int) -> Record {
+  opening = most_troublesome(Exchange(plan)) else panic("the catalog starts full")
+  Record { plan, rival, seed, moves: [:send(opening)] }
+}
+
+// A move that breaks the rules is passed over.
+pub fn Record.replay(self) -> Exchange {
+  var exchange = Exchange(@plan)
+  for move in @moves { _ = exchange.play(move) }
+  exchange
+}
