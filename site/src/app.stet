@@ -1,7 +1,36 @@
+import widgets/shortcuts { Command }
+
+import ./rules/grid { Offset }
+import ./state/aim
+import ./views/desk { Desk }
 import ./views/realm { Realm }
 
+type Shortcut = turn | step(Offset)
+
+const commands: List<Command<Shortcut>> = [
+  Command { id: Shortcut.turn, label: "Turn the present", keys: "r" },
+  Command { id: Shortcut.step(grid.up), label: "Move it up", keys: "up" },
+  Command { id: Shortcut.step(grid.down), label: "Move it down", keys: "down" },
+  Command { id: Shortcut.step(grid.left), label: "Move it left", keys: "left" },
+  Command { id: Shortcut.step(grid.right), label: "Move it right", keys: "right" },
+]
+
+var listener = shortcuts.Listener()
+
+fn press(event: KeyEvent) {
+  if aim.gift is none { return }
+  shortcut = @listener.press(event, commands) else return
+  match shortcut {
+    :turn => aim.turn()
+    :step(direction) => aim.step(direction)
+  }
+
+  // Enter should now put the present down, and not press whichever button was last used.
+  Window.focus("floor-you")
+}
+
 view Page() {
-  <div class="court light">
+  <div class="court light" on.keydown={press(event)}>
     <header>
       <hgroup>
         <h1>"With the Queen’s Compliments"</h1>
@@ -11,6 +40,7 @@ view Page() {
     <main>
       <Realm queen={:you}/>
       <Realm queen={:rival}/>
+      <Desk/>
     </main>
   </div>
 }

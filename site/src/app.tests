@@ -1,9 +1,59 @@
 import test_tabs { css, open_tab }
 
+import ./steps { heading, held, point_at_square, press_keys, status }
+
 with test_tabs
 
 test "the page opens on two empty palaces" {
   tab = open_tab("/")
   expect tab.texts(css(".realm h2")) == ["Queen Adelaide (you)", "Queen Philippa"]
   expect tab.count(css(".floor")) == 2 and tab.count(css(".display")) == 0
+}
+
+test "a giraffe is waiting at the door, and can't be left there" {
+  tab = open_tab("/")
+  expect heading(tab) == "She has sent you a giraffe"
+  expect held(tab) == "Holding: Giraffe at column 5, row 5"
+  expect tab.is_disabled("Place it here")
+}
+
+test "the keys move a present, turn it and put it down, but only where it's acceptable" {
+  tab = open_tab("/")
+  press_keys(tab, "left left enter")
+  expect status(tab) == "The giraffe needs its top under the dome."
+  expect tab.count(css(".display")) == 0
+  press_keys(tab, "right up r enter")
+  expect tab.name_of(css("#floor-you .display")) == "Giraffe at column 4, row 4, turned 90°"
+  expect tab.attribute(css(".display"), "transform") == "translate(140 140) rotate(90)"
+}
+
+test "the mouse carries a present, turns it with its right button, and places it with a click" {
+  tab = open_tab("/")
+  point_at_square(tab, "Your palace", 0, 0)
+  expect held(tab) == "Holding: Giraffe at column 2, row 2"
+  point_at_square(tab, "Your palace", 3, 2)
+  tab.right_click("Your palace")
+  expect tab.count(css(".display")) == 0
+  tab.double_click("Your palace")
+  expect tab.name_of(css(".display")) == "Giraffe at column 4, row 3, turned 90°"
+}
+
+test "a press that's let go outside the palace places nothing, and nor does one on hers" {
+  tab = open_tab("/")
+  point_at_square(tab, "Your palace", 3, 3)
+  tab.pointer_down()
+  point_at_square(tab, "Her palace", 3, 3)
+  tab.pointer_up()
+  tab.click("Her palace")
+  expect not tab.is_disabled("Place it here")
+  expect tab.count(css(".display")) == 0
+}
+
+test "a finger only moves a present, and the button places it" {
+  tab = open_tab("/")
+  tab.finger_down("Your palace", 140.0, 140.0)
+  tab.finger_up()
+  expect tab.count(css(".display")) == 0
+  tab.tap("Place it here")
+  expect tab.name_of(css(".display")) == "Giraffe at column 4, row 4"
 }

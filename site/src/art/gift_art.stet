@@ -44,7 +44,18 @@ pub view GiftArt(gift: Gift) {
     <g transform="translate({left} {top})" stroke={brush.ink} stroke-width="1.3">
       <Drawing gift={gift}/>
     </g>
+    if gift.demands.has(:wall) { <Back gift={gift}/> }
   </g>
+}
+
+// A course of bricks marks the side that has to be against a wall.
+view Back(gift: Gift) {
+  first = gift.top()[0]
+  edge =
+    "M{first.x * square_size - 17} {first.y * square_size - 18}h{gift.top().size * square_size - 6}"
+
+  <path d={edge} stroke={brush.ink} stroke-width="5"/>
+  <path d={edge} stroke="#d3c7b8" stroke-width="3" stroke-linecap="butt" stroke-dasharray="8 2"/>
 }
 
 // A patch for each square, each pair of squares and each block of four. Together they make the

@@ -17,6 +17,18 @@ fn middle_of_all(squares: [Square]) -> Text {
   "{x + square_size / 2} {y + square_size / 2}"
 }
 
+// The square that's at a point of the picture, which is given as a share of its width and height.
+pub fn square_at(across: F64, down: F64) -> Square? {
+  Square {
+    x: try grid.Column.of(try squares_along(across, width)),
+    y: try grid.Row.of(try squares_along(down, height)),
+  }
+}
+
+fn squares_along(share: F64, length: Int) -> Int? {
+  ((share * F64(length) - F64(wall_thickness)) / F64(square_size)).floor().to_int()
+}
+
 // A path that fills these squares.
 pub fn area(squares: [Square]) -> Text {
   outline = "h{square_size}v{square_size}h{-square_size}z"

@@ -24,3 +24,15 @@ pub fn all_placements(gift: Gift) -> List<Placement> {
   squares = grid.all_squares()
   Rotation.all.flat_map(rotation => squares.map(at => Placement { gift, at, rotation }))
 }
+
+// The nearest placement to this one that has no part off the grid.
+pub fn Placement.nudged_inside(self) -> Placement {
+  var x: Int = @at.x, y: Int = @at.y
+  for part in @gift.shape() {
+    offset = part.rotated(@rotation)
+    x = x.clamp(-offset.x, grid.columns - 1 - offset.x)
+    y = y.clamp(-offset.y, grid.rows - 1 - offset.y)
+  }
+
+  Placement { ..self, at: Square { x, y } }
+}

@@ -19,3 +19,11 @@ test "each position and rotation is listed once" {
   expect placements.size == 9 * 7 * 4
   expect Set.of(placements).size == placements.size
 }
+
+test "a nudge brings a gift onto the grid, and leaves one that's already there" (
+  placement: Placement,
+) {
+  size = placement.gift.shape().size
+  expect placement.nudged_inside().squares().size == size
+  expect (placement.nudged_inside() == placement) == (placement.squares().size == size)
+}

@@ -1,33 +1,79 @@
-// A palace's floor, with the gifts that are on it.
+// A palace's floor, with the gifts that are on it and the one that's being held over it.
 import ../art/gift_art { GiftArt }
 import ../art/room { Room }
 import ../rules/exchange { Queen }
+import ../rules/grid { Square }
 import ../rules/placement { Placement }
+import ../state/aim
 import ../state/game
 import ../words/names
 
 pub view Floor(queen: Queen) {
   live palace = game.exchange.palace_of(queen)
+  live is_active = aim.gift is not none and game.exchange.turn == queen
+
+  // A mouse shows where the present would go before it clicks. A finger can't, so it only moves it.
+  var click_places = false
+
+  fn follow(event: PointerEvent) {
+    if @is_active and square_under(event) is some(square) { aim.point_at(square) }
+  }
 
   <svg
     class="floor"
+    class.active={@is_active}
     id="floor-{queen.name}"
     viewBox={room.view_box}
     role="group"
     aria-label={if queen == :you { "Your palace" } else { "Her palace" }}
+    tabindex={if @is_active { 0 } else { -1 }}
+    on.pointerdown={
+      @click_places = @is_active and not event.touch and not event.pen
+      follow(event)
+    }
+    on.pointermove={follow(event)}
+    on.click={if @click_places and square_under(event) is not none { aim.put_down() }}
+    on.contextmenu={
+      if not @is_active { return }
+      event.prevent_default()
+      aim.turn()
+    }
+    on.keydown.enter={if @is_active { aim.put_down() }}
   >
     <Room plan={@palace.plan}/>
     for display in @palace.displays key display.gift { <Display display={display}/> }
+    if @is_active and aim.attempt is some(attempt) { <Held attempt={attempt}/> }
   </svg>
+}
+
+fn square_under(event: PointerEvent) -> Square? {
+  room.square_at(event.x / event.width, event.y / event.height)
+}
+
+fn position(placement: Placement) -> Text {
+  "translate({room.middle(placement.at)}) rotate({placement.rotation.degrees})"
 }
 
 view Display(display: Placement) {
   <g
     class="display"
     role="img"
-    aria-label={names.title(display.gift)}
-    transform="translate({room.middle(display.at)}) rotate({display.rotation.degrees})"
+    aria-label={names.whereabouts(display)}
+    transform={position(display)}
   >
     <g class="landing"><GiftArt gift={display.gift}/></g>
+  </g>
+}
+
+view Held(attempt: Placement) {
+  <g
+    class="held"
+    class.waiting={not aim.has_moved}
+    class.refused={aim.objection is not none}
+    role="img"
+    aria-label="Holding: {names.whereabouts(attempt)}"
+    transform={position(attempt)}
+  >
+    <g><GiftArt gift={attempt.gift}/></g>
   </g>
 }

@@ -1,6 +1,7 @@
 // What the page calls the queens and the gifts.
 import ../rules/exchange { Queen }
 import ../rules/gifts { Gift }
+import ../rules/placement { Placement }
 import ../rules/rival { Rival }
 
 pub table queen_name(queen: Queen, rival: Rival) -> Str {
@@ -18,6 +19,16 @@ pub fn title(gift: Gift) -> Text { capitalized(noun(gift)) }
 pub fn with_article(gift: Gift) -> Text {
   article = if gift.name[0] is ('a' | 'e' | 'i' | 'o' | 'u') { "an" } else { "a" }
   "{article} {noun(gift)}"
+}
+
+pub fn whereabouts(placement: Placement) -> Text {
+  turned = if placement.rotation == :upright {
+    ""
+  } else {
+    ", turned {placement.rotation.degrees}°"
+  }
+
+  "{title(placement.gift)} at column {placement.at.x + 1}, row {placement.at.y + 1}{turned}"
 }
 
 pub fn capitalized(words: Str) -> Text { "{words[..1].upper_ascii()}{words[1..]}" }

@@ -1,0 +1,52 @@
+// Where you're holding the present, before you put it down.
+import ../rules/gifts { Gift }
+import ../rules/grid { Offset, Rotation, Square }
+import ../rules/objections { Objection }
+import ../rules/placement { Placement }
+import ./game
+
+// The present waits at the door until you point somewhere.
+var target: Square? = none
+var rotation = Rotation.upright
+
+pub live gift: Gift? = if game.exchange.turn == :you { game.exchange.phase.present() } else { none }
+pub live has_moved = @target is not none
+
+pub live attempt: Placement? = @gift.map(
+  gift => Placement {
+    gift,
+    at: @target else game.record.plan.doorway(),
+    rotation: @rotation,
+  }.nudged_inside()
+)
+
+pub live objection: Objection? = if @attempt is some(attempt) {
+  game.exchange.palace_of(game.exchange.turn).objection_to(attempt)
+} else {
+  none
+}
+
+pub fn point_at(square: Square) {
+  if @gift is not none { @target = square }
+}
+
+pub fn step(direction: Offset) {
+  from = @attempt?.at else return
+  @target = from.moved(direction) else from
+}
+
+pub fn turn() {
+  if @gift is not none { @rotation = @rotation.next() }
+}
+
+pub live can_put_down = @has_moved and @attempt is not none and @objection is none
+
+pub fn put_down() {
+  new = @attempt else return
+  if @can_put_down and game.play(:place(new)) { reset() }
+}
+
+fn reset() {
+  @target = none
+  @rotation = :upright
+}

@@ -1,0 +1,14 @@
+// What the page tests do and look at.
+import test_tabs { BrowserTab, css }
+
+pub fn point_at_square(tab: BrowserTab, palace: Str, x: Int, y: Int) {
+  tab.point_at(palace, F64(20 + 40 * x), F64(20 + 40 * y))
+}
+
+pub fn press_keys(tab: BrowserTab, keys: Str) {
+  for key in keys.words() { tab.press(key) }
+}
+
+pub fn heading(tab: BrowserTab) -> Text { tab.texts(css(".desk h2")).join("") }
+pub fn status(tab: BrowserTab) -> Text { tab.texts(css(".desk [role=status]")).join("") }
+pub fn held(tab: BrowserTab) -> Text { tab.name_of(css(".held")) }

@@ -1,0 +1,25 @@
+/* The palaces set the row's height, so that nothing moves when the desk's words change. */
+.desk {
+  grid-area: desk;
+  contain: size;
+  display: flex;
+  flex-direction: column;
+  gap: 0.5rem;
+  min-height: 26.5rem;
+  padding: 1rem 1.1rem;
+  outline: none;
+  text-align: center;
+}
+
+h2 { margin: 0; font-size: 1.25rem; line-height: 1.15 }
+q { color: var(--faded-ink); font-style: italic; line-height: 1.2; text-wrap: balance }
+
+.present { display: flex; flex: 1; flex-direction: column; align-items: center; gap: 0.45rem; min-height: 0 }
+.present :global(.gift-picture) { flex: 1 1 0; width: 100%; min-height: 0; animation: unwrap 450ms ease-out }
+@keyframes unwrap { from { transform: scale(0.5) rotate(-14deg); opacity: 0 } }
+
+[role=status] { display: grid; place-content: center; min-height: 3.1rem; margin: 0; padding: 0.2rem 0.5rem; border-radius: 4px; background: #f1e6ca; line-height: 1.2 }
+[role=status].refused { background: #fbe0d6; color: var(--bad) }
+[role=status].accepted { background: #dfeccd; color: var(--good) }
+
+footer { display: grid; grid-auto-flow: column; grid-auto-columns: 1fr; gap: 0.5rem }

@@ -1,0 +1,42 @@
+// The demands and objections, in words.
+import ../rules/gifts { Demand, Gift, Habit }
+import ../rules/objections { Objection }
+import ./names { noun }
+
+pub table demand_label(demand: Demand) -> Str {
+  :wall     => "Needs its back to a wall"
+  :headroom => "Needs its top under the dome"
+  :window   => "Needs a sunlit square"
+  :warmth   => "Needs a warm square"
+  :cool     => "Needs to be out of sun and warmth"
+  :quiet    => "Needs quiet"
+  :safety   => "Needs not to be eaten"
+}
+
+pub table habit_label(habit: Habit) -> Str {
+  :noisy  => "Is heard two steps away"
+  :hungry => "Eats any food beside it"
+}
+
+// Why the gift can't go where it's being held.
+pub fn explain(objection: Objection, gift: Gift) -> Text {
+  match objection {
+    :in_the_wall => "The {noun(gift)} would be in the wall."
+    :collides(other) => "The {noun(other)} is in the way."
+    :lacks(demand) => "The {noun(gift)} {demand_label(demand).lower_ascii()}."
+    :suffers(other, :noisy) => "The {noun(gift)} would hear the {noun(other)}."
+    :suffers(other, :hungry) => "The {noun(other)} would eat the {noun(gift)}."
+    :disturbs(other, :noisy) => "The {noun(other)} would hear the {noun(gift)}."
+    :disturbs(other, :hungry) => "The {noun(gift)} would eat the {noun(other)}."
+    :blocks_the_door => "The {noun(gift)} would block the door."
+    :cuts_off(stranded) => "There would be no path to the {noun(stranded)}."
+  }
+}
+
+test explain {
+  :suffers(:organ, :noisy), :peacock  => "The peacock would hear the organ."
+  :disturbs(:peacock, :noisy), :organ => "The peacock would hear the organ."
+  :suffers(:poet, :hungry), :cake     => "The poet would eat the cake."
+  :disturbs(:cake, :hungry), :poet    => "The poet would eat the cake."
+  :cuts_off(:harp), :poet             => "There would be no path to the harp."
+}
