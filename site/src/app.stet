@@ -1,7 +1,9 @@
 import widgets/shortcuts { Command }
+import widgets/tooltips
 
 import ./rules/grid { Offset }
 import ./state/aim
+import ./views/catalog { Catalog }
 import ./views/desk { Desk }
 import ./views/realm { Realm }
 
@@ -40,7 +42,9 @@ view Page() {
     <main>
       <Realm queen={:you}/>
       <Realm queen={:rival}/>
+      <Catalog/>
       <Desk/>
     </main>
+    <tooltips.Tooltips/>
   </div>
 }

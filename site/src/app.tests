@@ -1,6 +1,6 @@
-import test_tabs { css, open_tab }
+import test_tabs { css, open_tab, wait }
 
-import ./steps { heading, held, point_at_square, press_keys, status }
+import ./steps { heading, held, place_giraffe, point_at_square, press_keys, status }
 
 with test_tabs
 
@@ -56,4 +56,42 @@ test "a finger only moves a present, and the button places it" {
   expect tab.count(css(".display")) == 0
   tab.tap("Place it here")
   expect tab.name_of(css(".display")) == "Giraffe at column 4, row 4"
+}
+
+test "nothing can be sent until the present is placed, and then only what hasn't been sent" {
+  tab = open_tab("/")
+  expect tab.is_disabled("Organ")
+  place_giraffe(tab)
+  expect not tab.is_disabled("Organ")
+  expect tab.is_disabled("Giraffe") and tab.is_disabled("Send it")
+}
+
+test "she displays what you send, and sends something back" {
+  tab = open_tab("/")
+  place_giraffe(tab)
+  tab.click("Cake")
+  tab.click("Organ")
+  tab.double_click("Send it")
+  expect heading(tab) == "You have sent her an organ"
+
+  // Nothing that you press during her turn has any effect.
+  press_keys(tab, "up r enter")
+  wait(3s)
+  expect tab.name_of(css("#floor-rival .display")).starts_with("Organ at")
+  expect heading(tab) == "She has sent you a chandelier"
+  expect held(tab) == "Holding: Chandelier at column 5, row 6"
+  expect tab.texts(css(".gone .caption")) == ["Giraffe", "Organ", "Chandelier"]
+  expect tab.texts(css(".gone i")) == ["sent to you", "sent to her", "sent to you"]
+}
+
+test "a present can be placed again until you've sent one back" {
+  tab = open_tab("/")
+  place_giraffe(tab)
+  tab.click("Organ")
+  tab.click("Place again")
+  expect tab.count(css(".display")) == 0 and not tab.is_checked("Organ")
+  press_keys(tab, "right enter")
+  expect tab.name_of(css(".display")) == "Giraffe at column 5, row 4"
+  tab.click("Send it")
+  expect not tab.is_visible("Place again")
 }

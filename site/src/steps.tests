@@ -9,6 +9,8 @@ pub fn press_keys(tab: BrowserTab, keys: Str) {
   for key in keys.words() { tab.press(key) }
 }
 
+pub fn place_giraffe(tab: BrowserTab) { press_keys(tab, "left up enter") }
+
 pub fn heading(tab: BrowserTab) -> Text { tab.texts(css(".desk h2")).join("") }
 pub fn status(tab: BrowserTab) -> Text { tab.texts(css(".desk [role=status]")).join("") }
 pub fn held(tab: BrowserTab) -> Text { tab.name_of(css(".held")) }

@@ -16,6 +16,20 @@ pub view GiftPicture(gift: Gift) {
   </svg>
 }
 
+// A present that hasn't been chosen yet.
+pub view Parcel() {
+  <svg class="gift-picture" viewBox="-20 -20 200 200" aria-hidden="true">
+    <g stroke={brush.ink} stroke-width="1.6" stroke-linejoin="round">
+      <path fill={brush.crimson} d="M30 72H130V142H30zM22 52H138V72H22z"/>
+      <path fill={brush.gold} d="M70 52H90V142H70zM80 52C20 56 44 -4 80 52C116 -4 140 56 80 52z"/>
+      <path fill="none" d="M82 52Q100 62 104 88"/>
+      <path fill={brush.cream} d="M102 82l14 4 14 30-20 9-14-30z"/>
+      <circle fill={brush.gold} cx="80" cy="50" r="7"/>
+      <path fill="none" d="M106 101c-2-9 11-10 10-1q-3 4-1 8M117 112l1 2"/>
+    </g>
+  </svg>
+}
+
 fn midpoint(squares: [Int]) -> Int {
   ((squares.min() else 0) + (squares.max() else 0)) * square_size / 2
 }

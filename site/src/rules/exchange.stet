@@ -81,6 +81,12 @@ pub fn Exchange.catalog(self) -> List<Gift> {
   Gift.all.filter(gift => not @sent.has(gift))
 }
 
+// Who has been sent this gift, if anyone. The queens take turns, and the first gift comes to you.
+pub fn Exchange.recipient_of(self, gift: Gift) -> Queen? {
+  position = try @sent.find(gift)
+  if position % 2 == 0 { :you } else { :rival }
+}
+
 // Makes a move for the queen whose turn it is. Returns false, and changes nothing, if she may not.
 pub fn Exchange.play(edit self, move: Move) -> Bool {
   claim if not result { identical(self, old self) }

@@ -43,10 +43,12 @@ pub live can_put_down = @has_moved and @attempt is not none and @objection is no
 
 pub fn put_down() {
   new = @attempt else return
-  if @can_put_down and game.play(:place(new)) { reset() }
+  if @can_put_down { game.play(:place(new)) }
 }
 
-fn reset() {
+task return_to_the_door {
+  restart on game.delivery
+
   @target = none
   @rotation = :upright
 }

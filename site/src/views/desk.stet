@@ -1,9 +1,10 @@
 // The card between the palaces, which shows the present in hand and what to do with it.
 import icons { Icon }
 
-import ../art/gift_art { GiftPicture }
+import ../art/gift_art { GiftPicture, Parcel }
 import ../rules/gifts { Gift }
 import ../state/aim
+import ../state/choice
 import ../state/game
 import ../words/courtesies
 import ../words/demands
@@ -12,7 +13,15 @@ import ./traits { Traits }
 
 pub view Desk() {
   <section class="desk paper" aria-label="This turn" tabindex="-1">
-    if game.exchange.phase is :placing(gift) { <Placing gift={gift}/> }
+    match (game.exchange.turn, game.exchange.phase) {
+      (:you, :placing(gift)) => <Placing gift={gift}/>
+      (:you, :choosing) => <Choosing/>
+      (:rival, :placing(gift)) => <RivalPlacing gift={gift}/>
+      (:rival, :choosing) => <RivalChoosing/>
+      (:you, :lost(_)) => <h2>"You have lost"</h2>
+      (:rival, :lost(_)) => <h2>"You have won"</h2>
+      (_, :truce) => <Truce/>
+    }
   </section>
 }
 
@@ -40,6 +49,40 @@ view Placing(gift: Gift) {
       "Place it here"
     </button>
   </footer>
+}
+
+view Choosing() {
+  <h2>"Return the compliment"</h2>
+  if choice.gift is some(gift) { <Present gift={gift}/> } else { <Wrapped/> }
+  <p role="status">"Choose something from the catalog that she’ll find awkward."</p>
+  <footer>
+    <button on.click={game.take_back()}><Icon name={icons.undo_2}/>"Place again"</button>
+    <button class="primary" disabled={choice.gift is none} on.click={choice.send()}>
+      "Send it"
+    </button>
+  </footer>
+}
+
+view RivalPlacing(gift: Gift) {
+  <h2>"You have sent her {names.with_article(gift)}"</h2>
+  <Present gift={gift}/>
+  <p role="status">"She is looking for somewhere to put it…"</p>
+}
+
+view RivalChoosing() {
+  <h2>"She has found it a place"</h2>
+  <Wrapped/>
+  <p role="status">"Now she is studying what’s left of your floor…"</p>
+}
+
+view Truce() {
+  <h2>"An uneasy truce"</h2>
+  <Wrapped/>
+  <p role="status">"The whole catalog is on display, and nobody has lost."</p>
+}
+
+view Wrapped() {
+  <div class="present"><Parcel/></div>
 }
 
 view Present(gift: Gift) {

@@ -13,6 +13,9 @@
 .floor:focus-visible { outline: 2px solid var(--paper); outline-offset: 4px }
 .active { box-shadow: 0 0 0 2px var(--gold), 0 0 30px #eab94e55; cursor: pointer; touch-action: none }
 
+/* A tooltip would be in the way of the present that's being moved. */
+.active .display { pointer-events: none }
+
 .held { --verdict: #17a058; filter: drop-shadow(0 0 4px #0009); pointer-events: none }
 .held :global(.rug-edge) { stroke: var(--verdict); stroke-width: 15 }
 .refused { --verdict: #e0202f; opacity: 0.78 }

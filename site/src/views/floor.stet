@@ -6,6 +6,7 @@ import ../rules/grid { Square }
 import ../rules/placement { Placement }
 import ../state/aim
 import ../state/game
+import ../words/demands
 import ../words/names
 
 pub view Floor(queen: Queen) {
@@ -59,6 +60,7 @@ view Display(display: Placement) {
     class="display"
     role="img"
     aria-label={names.whereabouts(display)}
+    data-tip={demands.summary(display.gift)}
     transform={position(display)}
   >
     <g class="landing"><GiftArt gift={display.gift}/></g>

@@ -10,12 +10,19 @@ pub table demand_label(demand: Demand) -> Str {
   :warmth   => "Needs a warm square"
   :cool     => "Needs to be out of sun and warmth"
   :quiet    => "Needs quiet"
-  :safety   => "Needs not to be eaten"
+  :safety   => "Needs to stay uneaten"
 }
 
 pub table habit_label(habit: Habit) -> Str {
   :noisy  => "Is heard two steps away"
   :hungry => "Eats any food beside it"
+}
+
+pub fn summary(gift: Gift) -> Text {
+  labels = gift.demands.map(demand => demand_label(demand).lower_ascii())
+    + gift.habits.map(habit => habit_label(habit).lower_ascii())
+  if labels.is_empty() { return "The {noun(gift)} needs only a path from the door." }
+  "The {noun(gift)} {labels.join(", and ")}."
 }
 
 // Why the gift can't go where it's being held.
@@ -40,3 +47,6 @@ test explain {
   :disturbs(:cake, :hungry), :poet    => "The poet would eat the cake."
   :cuts_off(:harp), :poet             => "There would be no path to the harp."
 }
+
+expect summary(:giraffe) == "The giraffe needs its top under the dome, and eats any food beside it."
+expect summary(:gondola) == "The gondola needs only a path from the door."
