@@ -1,6 +1,9 @@
+import json
 import test_tabs { css, open_tab, wait }
 
-import ./steps { heading, held, place_giraffe, point_at_square, press_keys, status }
+import ./rules/record { Record }
+import ./rules/samples { exchanging, put }
+import ./steps { open_after, heading, held, place_giraffe, point_at_square, press_keys, status }
 
 with test_tabs
 
@@ -94,4 +97,34 @@ test "a present can be placed again until you've sent one back" {
   expect tab.name_of(css(".display")) == "Giraffe at column 5, row 4"
   tab.click("Send it")
   expect not tab.is_visible("Place again")
+}
+
+test "a reload keeps the match, even while she's thinking" {
+  tab = open_tab("/")
+  place_giraffe(tab)
+  tab.click("Organ")
+  tab.click("Send it")
+  tab.reload()
+  wait(3s)
+  expect tab.count(css(".display")) == 2
+  expect heading(tab) == "She has sent you a chandelier"
+}
+
+test "two tabs show one match, and she moves just once between them" {
+  (first, second) = (open_tab("/"), open_tab("/"))
+  place_giraffe(first)
+  second.click("Organ")
+  second.click("Send it")
+  wait(10s)
+  for tab in [first, second] { expect heading(tab) == "She has sent you a chandelier" }
+  saved = json.decode<Record>(first.stored(:local, "match") else "")
+  expect saved.moves.size == 5
+}
+
+test "a saved match that's damaged, or that cheats, breaks no rule" {
+  tab = open_after(exchanging([put(:giraffe, 7, 3), put(:giraffe, 3, 3)]))
+  expect tab.name_of(css(".display")) == "Giraffe at column 4, row 4"
+  tab.store(:local, "match", "not a match")
+  tab.reload()
+  expect heading(tab) == "She has sent you a giraffe"
 }

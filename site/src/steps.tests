@@ -1,5 +1,23 @@
 // What the page tests do and look at.
-import test_tabs { BrowserTab, css }
+import json
+import test_tabs { BrowserTab, css, open_tab }
+
+import ./rules/exchange { Move }
+import ./rules/record { Record }
+
+// Opens the page on a match in the Summer Palace, after these moves.
+pub fn open_after(moves: [Move]) -> BrowserTab {
+  tab = open_tab("/")
+  tab.store(:local, "match", json.encode(Record {
+    plan: :summer,
+    rival: :careless,
+    seed: 1,
+    moves,
+  }))
+
+  tab.reload()
+  tab
+}
 
 pub fn point_at_square(tab: BrowserTab, palace: Str, x: Int, y: Int) {
   tab.point_at(palace, F64(20 + 40 * x), F64(20 + 40 * y))

@@ -1,4 +1,6 @@
 // A match: whose turn it is, what has been sent, and who has lost.
+import json { Json }
+
 import ./gifts { Gift }
 import ./palace { Palace }
 import ./placement { Placement }
@@ -26,6 +28,7 @@ pub fn Phase.present(self) -> Gift? {
 pub fn Phase.is_over(self) -> Bool { self is (:lost(_) | :truce) }
 
 pub type Move = send(Gift) | place(Placement)
+pub Move is Json
 
 pub type Exchange {
   pub readonly yours: Palace,

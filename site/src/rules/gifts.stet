@@ -1,4 +1,6 @@
 // The catalog: each gift's shape, what it demands of its place, and how it annoys its neighbors.
+import json { Json }
+
 import ./grid { Offset }
 
 pub type Demand = wall | headroom | window | warmth | cool | quiet | safety
@@ -28,6 +30,8 @@ pub table Gift | outline: Str  | demands: [Demand]  | habits: [Habit] {
   cheese       | ".#/#@"       | [:cool, :safety]   | []
   parrot       | "@#/#."       | [:window]          | [:noisy]
 }
+
+pub Gift is Json
 
 // How many steps away a habit is still a nuisance, and which demand it offends.
 pub table Habit.reach(self) -> Int {

@@ -1,4 +1,5 @@
 // The grid that every palace is laid out on. x runs to the right, and y runs down.
+import json { Json }
 
 pub const columns = 9
 pub const rows = 7
@@ -6,6 +7,7 @@ pub const rows = 7
 pub type Column = Int where 0 <= it < columns
 pub type Row = Int where 0 <= it < rows
 pub data Square { x: Column, y: Row }
+pub Square is Json
 
 pub type Distance = Int where -columns <= it <= columns
 pub data Offset { x: Distance, y: Distance }
@@ -23,6 +25,8 @@ pub table Rotation | degrees: Int {
   half             | 180
   three_quarters   | 270
 }
+
+pub Rotation is Json
 
 pub table Rotation.next(self) -> Rotation {
   :upright        => :quarter

@@ -1,8 +1,11 @@
 // A gift at some position and rotation, whether or not it's allowed there.
+import json { Json }
+
 import ./gifts { Gift }
 import ./grid { Offset, Rotation, Square }
 
 pub data Placement { gift: Gift, at: Square, rotation: Rotation = :upright }
+pub Placement is Json
 
 // Where a part of the gift's shape lands, or none if that's off the grid.
 pub fn Placement.square_of(self, part: Offset) -> Square? { @at.moved(part.rotated(@rotation)) }

@@ -1,4 +1,6 @@
 // The floor plans. In a match, both palaces have the same one.
+import json { Json }
+
 import ./grid { Offset, Square }
 
 pub type Tile = parquet | doorway | sunlit | warm | domed | masonry | hearth
@@ -14,6 +16,7 @@ table tile_marked(mark: u8) -> Tile {
 }
 
 pub type Plan = summer | winter | folly
+pub Plan is Json
 
 fn Plan.drawing(self) -> Str {
   match self {

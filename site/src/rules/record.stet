@@ -1,9 +1,12 @@
 // A match as its settings and its moves. All else about it is worked out by playing them again.
+import json { Json }
+
 import ./exchange { Exchange, Move }
 import ./plans { Plan }
 import ./rival { Rival, most_troublesome }
 
 pub data Record { plan: Plan, rival: Rival, seed: Int, moves: List<Move> }
+pub Record is Json
 
 // A new match begins with her first present already at your door.
 pub fn Record.new(plan: Plan, rival: Rival, seed: Int) -> Record {

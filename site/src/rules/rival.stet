@@ -1,5 +1,6 @@
 // How the page plays. It only proposes moves, and the Exchange holds them to the same rules as
 // yours.
+import json { Json }
 import random
 import ./exchange { Exchange, Move }
 import ./gifts { Gift }
@@ -8,6 +9,7 @@ import ./placement { Placement }
 
 // Every rival sends the most troublesome gift. They differ in how well they keep house.
 pub type Rival = careless | shrewd | merciless
+pub Rival is Json
 
 // Her move in this position, or none if it isn't her turn. The seed decides between equal places.
 pub fn Rival.next_move(self, exchange: Exchange, seed: Int) -> Move? {

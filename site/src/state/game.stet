@@ -1,10 +1,14 @@
-// The match that's being played.
+// The match that's being played. It's kept in the browser, and is the same in every tab.
+import storage
 import worker
 
 import ../rules/exchange { Move }
 import ../rules/record { Record }
 
-pub var record = Record(:summer, :careless, new_seed())
+var first_match = Record(:summer, :careless, new_seed())
+live saved = storage.slot("match", @first_match)
+
+pub live record = @saved.value
 pub live exchange = @record.replay()
 
 fn new_seed() -> Int { Random.below(1_000_000) }
@@ -12,7 +16,7 @@ fn new_seed() -> Int { Random.below(1_000_000) }
 // Makes a move for you, if it's your turn and the rules allow it.
 pub fn play(move: Move) {
   var next = copy @exchange
-  if next.turn == :you and next.play(move) { @record.moves.push(move) }
+  if next.turn == :you and next.play(move) { save_moves(@record, @record.moves + [move]) }
 }
 
 pub live is_your_choice = @exchange.turn == :you and @exchange.phase == :choosing
@@ -22,7 +26,7 @@ pub live delivery = (@record.seed, @exchange.sent.size)
 
 // You may move your latest present until you've sent one back.
 pub fn take_back() {
-  if @is_your_choice { _ = @record.moves.pop() }
+  if @is_your_choice { save_moves(@record, @record.moves[..@record.moves.size - 1]) }
 }
 
 // She pauses before each move, so that you can follow what she does.
@@ -33,10 +37,15 @@ task rivals_turn {
   restart on @record
 
   await sleep(rivals_pause)
-  (rival, position, seed) = (@record.rival, @exchange, @record.seed)
+  (seen, position) = (@record, @exchange)
 
   // If no worker can be started, she thinks on the page's own thread.
-  move =
-    await worker.run(() => rival.next_move(position, seed)) else rival.next_move(position, seed)
-  @record.moves.push(move else panic("she always has a move on her turn"))
+  move = await worker.run(() => seen.rival.next_move(position, seen.seed))
+    else seen.rival.next_move(position, seen.seed)
+  save_moves(seen, seen.moves + [move else panic("she always has a move on her turn")])
+}
+
+// Does nothing if another tab has moved since the match was `seen`.
+fn save_moves(seen: Record, moves: List<Move>) {
+  @saved.change(it => if it == seen { it.moves = moves })
 }
