@@ -128,3 +128,19 @@ test "a saved match that's damaged, or that cheats, breaks no rule" {
   tab.reload()
   expect heading(tab) == "She has sent you a giraffe"
 }
+
+test "the carpet leads to a present as soon as it's held somewhere acceptable" {
+  tab = open_tab("/")
+  expect tab.attribute(css("#floor-you .carpet"), "d") == ""
+  press_keys(tab, "up")
+  expect tab.attribute(css("#floor-you .carpet"), "d") == "M180 260L180 220"
+  expect tab.attribute(css("#floor-rival .carpet"), "d") == ""
+}
+
+test "the floor shows how far a noise carries, and which gift is making it" {
+  tab = open_after(exchanging([put(:clock, 8, 1), put(:organ, 3, 0)]) + [:send(:peacock)])
+  expect tab.count(css(".in-earshot")) == 9 and tab.count(css(".objecting")) == 0
+  press_keys(tab, "up up right right")
+  expect status(tab) == "The peacock would hear the clock."
+  expect tab.name_of(css(".objecting")) == "Clock at column 9, row 2"
+}

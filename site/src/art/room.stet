@@ -61,7 +61,6 @@ pub view Room(plan: Plan) {
     for square in plan.squares_of(:hearth) key middle(square) {
       <g transform="translate({middle(square)})"><Fire/></g>
     }
-    <g transform="translate({middle(plan.doorway())})"><Door/></g>
   </g>
 }
 
@@ -100,9 +99,11 @@ view Fire() {
   <Line d="M-11 14l22-3M-11 11l22 3" color={wood} width={3.5}/>
 }
 
-view Door() {
-  <rect x="-17" y="19" width="34" height="15" fill="#f4ead2"/>
-  <path fill="#b02b3f" stroke={gold} stroke-width="1.5" d="M-13 35V0a13 13 0 0 1 26 0V35"/>
-  <path fill={gold} d="M-6 26l-2-10 5 4 3-6 3 6 5-4-2 10z"/>
-  <Line d="M-19 18V34M19 18V34" color={gold} width={5.0}/>
+pub view Door(plan: Plan) {
+  <g transform="translate({middle(plan.doorway())})">
+    <rect x="-17" y="19" width="34" height="15" fill="#f4ead2"/>
+    <path fill="#b02b3f" stroke={gold} stroke-width="1.5" d="M-13 35V0a13 13 0 0 1 26 0V35"/>
+    <path fill={gold} d="M-6 26l-2-10 5 4 3-6 3 6 5-4-2 10z"/>
+    <Line d="M-19 18V34M19 18V34" color={gold} width={5.0}/>
+  </g>
 }

@@ -15,6 +15,14 @@ pub type Objection =
   | blocks_the_door
   | cuts_off(stranded: Gift)
 
+// The gift that an objection names, if it names one.
+pub fn Objection.subject(self) -> Gift? {
+  match self {
+    :collides(gift) | :suffers(gift, _) | :disturbs(gift, _) | :cuts_off(gift) => gift
+    :in_the_wall | :lacks(_) | :blocks_the_door => none
+  }
+}
+
 // What each objection alleges.
 pub spec fn is_true(
   objection: Objection,

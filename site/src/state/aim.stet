@@ -2,6 +2,7 @@
 import ../rules/gifts { Gift }
 import ../rules/grid { Offset, Rotation, Square }
 import ../rules/objections { Objection }
+import ../rules/palace { Palace }
 import ../rules/placement { Placement }
 import ./game
 
@@ -40,6 +41,13 @@ pub fn turn() {
 }
 
 pub live can_put_down = @has_moved and @attempt is not none and @objection is none
+
+// Your palace as it would be if you put the present down now.
+pub live preview: Palace = with_attempt() else game.exchange.yours
+
+fn with_attempt() -> Palace? {
+  if @can_put_down { game.exchange.yours.showing(try @attempt) } else { none }
+}
 
 pub fn put_down() {
   new = @attempt else return

@@ -16,6 +16,8 @@
 /* A tooltip would be in the way of the present that's being moved. */
 .active .display { pointer-events: none }
 
+.objecting :global(.rug-edge) { stroke: #f08a00; stroke-width: 17 }
+
 .held { --verdict: #17a058; filter: drop-shadow(0 0 4px #0009); pointer-events: none }
 .held :global(.rug-edge) { stroke: var(--verdict); stroke-width: 15 }
 .refused { --verdict: #e0202f; opacity: 0.78 }

@@ -1,6 +1,6 @@
 // A palace's floor, with the gifts that are on it and the one that's being held over it.
 import ../art/gift_art { GiftArt }
-import ../art/room { Room }
+import ../art/room { Door, Room }
 import ../rules/exchange { Queen }
 import ../rules/grid { Square }
 import ../rules/placement { Placement }
@@ -8,6 +8,7 @@ import ../state/aim
 import ../state/game
 import ../words/demands
 import ../words/names
+import ./markings { Carpet, NoGoAreas }
 
 pub view Floor(queen: Queen) {
   live palace = game.exchange.palace_of(queen)
@@ -42,6 +43,9 @@ pub view Floor(queen: Queen) {
     on.keydown.enter={if @is_active { aim.put_down() }}
   >
     <Room plan={@palace.plan}/>
+    if @is_active and aim.gift is some(gift) { <NoGoAreas palace={@palace} gift={gift}/> }
+    <Carpet palace={if queen == :you { aim.preview } else { @palace }}/>
+    <Door plan={@palace.plan}/>
     for display in @palace.displays key display.gift { <Display display={display}/> }
     if @is_active and aim.attempt is some(attempt) { <Held attempt={attempt}/> }
   </svg>
@@ -58,6 +62,7 @@ fn position(placement: Placement) -> Text {
 view Display(display: Placement) {
   <g
     class="display"
+    class.objecting={aim.has_moved and aim.objection?.subject() == display.gift}
     role="img"
     aria-label={names.whereabouts(display)}
     data-tip={demands.summary(display.gift)}

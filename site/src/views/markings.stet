@@ -1,0 +1,34 @@
+// What's drawn on a floor, under the gifts.
+import ../art/room
+import ../rules/gifts { Gift }
+import ../rules/grid { Square }
+import ../rules/palace { Palace }
+import ../rules/survey
+
+// A red carpet from the door to every gift. It's relaid whenever something is put on it.
+pub view Carpet(palace: Palace) {
+  live route = survey.walks(palace).map(walk => line_through(walk)).join("")
+
+  <g fill="none" stroke-linejoin="round">
+    <path class="carpet" d={@route} stroke="#d9a63c" stroke-width="12"/>
+    <path d={@route} stroke="#b02b3f" stroke-width="9"/>
+  </g>
+}
+
+fn line_through(walk: [Square]) -> Text { "M{walk.map(square => room.middle(square)).join("L")}" }
+
+// Notes and forks, on the squares where the gift would be too close to another.
+pub view NoGoAreas(palace: Palace, gift: Gift) {
+  for square in survey.too_close(palace, gift, :noisy) key room.middle(square) {
+    <g class="in-earshot" transform="translate({room.middle(square)})" fill="#64409a">
+      <rect x="-20" y="-20" width="40" height="40" opacity="0.2"/>
+      <path opacity="0.6" d="M0-9q8 2 7 9q-1-4-5-5V5a4.5 3.5 0 1 1-2-3z"/>
+    </g>
+  }
+  for square in survey.too_close(palace, gift, :hungry) key room.middle(square) {
+    <g class="in-reach" transform="translate({room.middle(square)})" fill="#48701f">
+      <rect x="-20" y="-20" width="40" height="40" opacity="0.24"/>
+      <path opacity="0.7" d="M-5-9h2v6h2v-6h2v6h2v-6h2v7q0 3-4 3V10h-2V1q-4 0-4-3z"/>
+    </g>
+  }
+}
