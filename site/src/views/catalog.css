@@ -22,7 +22,7 @@ h2 { margin: 0; color: var(--gold); font-size: 1.1rem; font-style: italic; font-
 }
 
 /* The radio button covers its whole card, unseen. */
-input, input:disabled { position: absolute; z-index: 1; inset: 0; width: 100%; height: 100%; margin: 0; border-radius: 0; opacity: 0; cursor: inherit }
+.entry input { position: absolute; z-index: 1; inset: 0; width: 100%; height: 100%; margin: 0; border-radius: 0; opacity: 0; cursor: inherit }
 
 .entry :global(.gift-picture) { width: 100%; height: clamp(4.4rem, 9.4dvh, 6.5rem) }
 .caption { line-height: 1.3 }
@@ -36,3 +36,15 @@ input, input:disabled { position: absolute; z-index: 1; inset: 0; width: 100%; h
 .gone { background: #ffffff0f; color: #b4c2bb }
 .gone :global(.gift-picture) { opacity: 0.16 }
 .gone .emblems { inset: 0 0 1rem; place-content: center }
+
+header p { margin: 0; color: var(--paper-shade); font-size: 0.92rem }
+header .count { padding-inline: 0.4rem }
+header label { width: auto; margin-left: auto; color: var(--paper); font-size: 0.92rem }
+
+.counts { position: absolute; top: 0.25rem; right: 0.25rem; display: grid; gap: 0.15rem }
+.count { min-width: 1.55rem; padding-inline: 0.1rem; border-radius: 3px; background: color-mix(in srgb, var(--house) 14%, white); color: var(--house); font-size: 0.82rem; font-variant-numeric: lining-nums; line-height: 1.25rem; text-align: center }
+.you { --house: var(--yours) }
+.rival { --house: var(--hers) }
+.scarce { background: var(--house); color: white }
+.nowhere { box-shadow: 0 0 0 2px var(--gold); animation: alarm 700ms infinite alternate }
+@keyframes alarm { to { scale: 1.2 } }

@@ -1,15 +1,39 @@
 // The open catalog, from which both queens choose.
 import ../art/gift_art { GiftPicture }
+import ../rules/exchange { Queen }
 import ../rules/gifts { Gift }
+import ../state/advice
 import ../state/choice
 import ../state/game
 import ../words/demands
 import ../words/names
 import ./traits { DemandEmblem, HabitEmblem }
 
+// A count is shown more boldly once it has fallen to this.
+const few_places = 3
+
 pub view Catalog() {
   <section class="catalog" id="catalog" class.open={game.is_your_choice}>
-    <header><h2>"The catalog"</h2></header>
+    <header>
+      <h2>"The catalog"</h2>
+      if advice.is_on {
+        <p>
+          "Places left in "
+          <b class="count you">"your palace"</b>
+          " and in "
+          <b class="count rival">"hers"</b>
+        </p>
+      }
+      <label>
+        <input
+          type="checkbox"
+          role="switch"
+          checked={advice.is_on}
+          on.change={advice.switch(checked)}
+        />
+        "Chamberlain’s advice"
+      </label>
+    </header>
     <div class="entries" role="radiogroup" aria-label="Gift to send">
       for gift in Gift.all { <Entry gift={gift}/> }
     </div>
@@ -46,5 +70,18 @@ view Entry(gift: Gift) {
         for habit in gift.habits { <HabitEmblem habit={habit}/> }
       }
     </span>
+    if advice.is_on {
+      <span class="counts">
+        <Count gift={gift} queen={:you}/><Count gift={gift} queen={:rival}/>
+      </span>
+    }
   </label>
+}
+
+view Count(gift: Gift, queen: Queen) {
+  count = advice.places(queen, gift) else return
+
+  <b class="count {queen.name}" class.scarce={count <= few_places} class.nowhere={count == 0}>
+    {count}
+  </b>
 }

@@ -21,5 +21,6 @@ q { color: var(--faded-ink); font-style: italic; line-height: 1.2; text-wrap: ba
 [role=status] { display: grid; place-content: center; min-height: 3.1rem; margin: 0; padding: 0.2rem 0.5rem; border-radius: 4px; background: #f1e6ca; line-height: 1.2 }
 [role=status].refused { background: #fbe0d6; color: var(--bad) }
 [role=status].accepted { background: #dfeccd; color: var(--good) }
+[role=status].risky { background: #fbe3a6; color: #744700 }
 
 footer { display: grid; grid-auto-flow: column; grid-auto-columns: 1fr; gap: 0.5rem }

@@ -3,13 +3,17 @@ import icons { Icon }
 
 import ../art/gift_art { GiftPicture, Parcel }
 import ../rules/gifts { Gift }
+import ../state/advice
 import ../state/aim
 import ../state/choice
 import ../state/game
+import ../words/counsel
 import ../words/courtesies
 import ../words/demands
 import ../words/names
 import ./traits { Traits }
+
+live dangers: List<Gift> = if advice.is_on { advice.shut_out(:you) } else { [] }
 
 pub view Desk() {
   <section class="desk paper" aria-label="This turn" tabindex="-1">
@@ -32,13 +36,14 @@ view Placing(gift: Gift) {
     role="status"
     class.refused={aim.has_moved and aim.objection is not none}
     class.accepted={aim.can_put_down}
+    class.risky={aim.can_put_down and not @dangers.is_empty()}
   >
     if not aim.has_moved {
       "Courtesy forbids refusing. Find it a place in your palace."
     } else if aim.objection is some(objection) {
       {demands.explain(objection, gift)}
     } else {
-      "That will do."
+      {counsel.about_placing(@dangers)}
     }
   </p>
   <footer>
@@ -54,7 +59,13 @@ view Placing(gift: Gift) {
 view Choosing() {
   <h2>"Return the compliment"</h2>
   if choice.gift is some(gift) { <Present gift={gift}/> } else { <Wrapped/> }
-  <p role="status">"Choose something from the catalog that she’ll find awkward."</p>
+  <p role="status" class.risky={choice.gift is none and not @dangers.is_empty()}>
+    if advice.is_on and choice.gift is some(gift) and advice.places(:rival, gift) is some(count) {
+      {counsel.about_sending(count)}
+    } else {
+      {counsel.about_choosing(@dangers)}
+    }
+  </p>
   <footer>
     <button on.click={game.take_back()}><Icon name={icons.undo_2}/>"Place again"</button>
     <button class="primary" disabled={choice.gift is none} on.click={choice.send()}>

@@ -4,11 +4,12 @@ import ../art/room { Door, Room }
 import ../rules/exchange { Queen }
 import ../rules/grid { Square }
 import ../rules/placement { Placement }
+import ../state/advice
 import ../state/aim
 import ../state/game
 import ../words/demands
 import ../words/names
-import ./markings { Carpet, NoGoAreas }
+import ./markings { Carpet, Hints, NoGoAreas }
 
 pub view Floor(queen: Queen) {
   live palace = game.exchange.palace_of(queen)
@@ -47,7 +48,12 @@ pub view Floor(queen: Queen) {
     <Carpet palace={if queen == :you { aim.preview } else { @palace }}/>
     <Door plan={@palace.plan}/>
     for display in @palace.displays key display.gift { <Display display={display}/> }
-    if @is_active and aim.attempt is some(attempt) { <Held attempt={attempt}/> }
+    if @is_active and aim.attempt is some(attempt) {
+      <Held attempt={attempt}/>
+      if advice.is_on {
+        <Hints palace={@palace} gift={attempt.gift} rotation={attempt.rotation}/>
+      }
+    }
   </svg>
 }
 

@@ -1,7 +1,7 @@
 // What's drawn on a floor, under the gifts.
 import ../art/room
 import ../rules/gifts { Gift }
-import ../rules/grid { Square }
+import ../rules/grid { Rotation, Square }
 import ../rules/palace { Palace }
 import ../rules/survey
 
@@ -31,4 +31,32 @@ pub view NoGoAreas(palace: Palace, gift: Gift) {
       <path opacity="0.7" d="M-5-9h2v6h2v-6h2v6h2v-6h2v7q0 3-4 3V10h-2V1q-4 0-4-3z"/>
     </g>
   }
+}
+
+// A dot wherever the present could be held as it's turned now, and a ring where it would have to
+// turn first.
+pub view Hints(palace: Palace, gift: Gift, rotation: Rotation) {
+  live places = palace.places_for(gift)
+
+  <g stroke="#14834a" stroke-width="2" pointer-events="none">
+    for square in grid.all_squares() key room.middle(square) {
+      rotations = @places.filter(place => place.at == square).map(place => place.rotation)
+      if rotations.has(rotation) {
+        <circle
+          class="fits"
+          transform="translate({room.middle(square)})"
+          r="6"
+          fill="#14834a"
+          stroke="white"
+        />
+      } else if not rotations.is_empty() {
+        <circle
+          class="fits-if-turned"
+          transform="translate({room.middle(square)})"
+          r="4"
+          fill="white"
+        />
+      }
+    }
+  </g>
 }
