@@ -3,14 +3,18 @@ import widgets/tooltips
 
 import ./rules/grid { Offset }
 import ./state/aim
+import ./state/game
 import ./views/catalog { Catalog }
 import ./views/desk { Desk }
 import ./views/realm { Realm }
 
 type Shortcut = turn | step(Offset)
 
-const commands: List<Command<Shortcut>> = [
+const turning: List<Command<Shortcut>> = [
   Command { id: Shortcut.turn, label: "Turn the present", keys: "r" },
+]
+
+const moving: List<Command<Shortcut>> = [
   Command { id: Shortcut.step(grid.up), label: "Move it up", keys: "up" },
   Command { id: Shortcut.step(grid.down), label: "Move it down", keys: "down" },
   Command { id: Shortcut.step(grid.left), label: "Move it left", keys: "left" },
@@ -21,6 +25,9 @@ var listener = shortcuts.Listener()
 
 fn press(event: KeyEvent) {
   if aim.gift is none { return }
+
+  // Once the match is over, the arrows are left for the slider and for scrolling.
+  commands = if game.is_over { turning } else { turning + moving }
   shortcut = @listener.press(event, commands) else return
   match shortcut {
     :turn => aim.turn()
@@ -28,7 +35,7 @@ fn press(event: KeyEvent) {
   }
 
   // Enter should now put the present down, and not press whichever button was last used.
-  Window.focus("floor-you")
+  Window.focus("floor-{game.exchange.turn.name}")
 }
 
 view Page() {

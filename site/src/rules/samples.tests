@@ -44,3 +44,16 @@ pub fn whole_catalog() -> List<Move> {
     put(:clock, 7, 5, rotation: :quarter),
   ])
 }
+
+// Your harp has taken the whole dome when the giraffe arrives.
+pub fn defeat() -> List<Move> {
+  exchanging([put(:harp, 4, 3), put(:cheese, 7, 5)]) + [:send(:giraffe)]
+}
+
+// It's your choice. Her two quiet gifts have left no window where the parrot wouldn't be heard.
+pub fn eve_of_victory() -> List<Move> {
+  exchanging([
+    put(:giraffe, 3, 3), put(:python, 1, 1), put(:organ, 6, 0), put(:harp, 7, 3),
+    put(:crocodile, 1, 1), put(:gondola, 1, 6), put(:peacock, 6, 5),
+  ])
+}

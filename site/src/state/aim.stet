@@ -10,16 +10,28 @@ import ./game
 var target: Square? = none
 var rotation = Rotation.upright
 
-pub live gift: Gift? = if game.exchange.turn == :you { game.exchange.phase.present() } else { none }
-pub live has_moved = @target is not none
+// You can't push a present off the grid, but the footmen do, since they try every position.
+var may_stick_out = false
 
-pub live attempt: Placement? = @gift.map(
-  gift => Placement {
-    gift,
+// After a defeat, you can try the last present in the loser's palace, even if that's hers.
+pub live gift: Gift? = if game.exchange.turn == :you or game.is_over {
+  game.exchange.phase.present()
+} else {
+  none
+}
+
+pub live has_moved = @target is not none
+pub live attempt: Placement? = @gift.map(gift => position_of(gift))
+
+fn position_of(present: Gift) -> Placement {
+  exact = Placement {
+    gift: present,
     at: @target else game.record.plan.doorway(),
     rotation: @rotation,
-  }.nudged_inside()
-)
+  }
+
+  if @may_stick_out { exact } else { exact.nudged_inside() }
+}
 
 pub live objection: Objection? = if @attempt is some(attempt) {
   game.exchange.palace_of(game.exchange.turn).objection_to(attempt)
@@ -28,17 +40,22 @@ pub live objection: Objection? = if @attempt is some(attempt) {
 }
 
 pub fn point_at(square: Square) {
-  if @gift is not none { @target = square }
+  @target = square
+  @may_stick_out = false
+}
+
+pub fn hold_exactly(placement: Placement) {
+  @target = placement.at
+  @rotation = placement.rotation
+  @may_stick_out = true
 }
 
 pub fn step(direction: Offset) {
   from = @attempt?.at else return
-  @target = from.moved(direction) else from
+  point_at(from.moved(direction) else from)
 }
 
-pub fn turn() {
-  if @gift is not none { @rotation = @rotation.next() }
-}
+pub fn turn() { @rotation = @rotation.next() }
 
 pub live can_put_down = @has_moved and @attempt is not none and @objection is none
 

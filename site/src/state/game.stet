@@ -19,6 +19,7 @@ pub fn play(move: Move) {
   if next.turn == :you and next.play(move) { save_moves(@record, @record.moves + [move]) }
 }
 
+pub live is_over = @exchange.phase.is_over()
 pub live is_your_choice = @exchange.turn == :you and @exchange.phase == :choosing
 
 // This changes whenever a present is sent, or another match begins.
@@ -33,7 +34,7 @@ pub fn take_back() {
 const rivals_pause = 1.2s
 
 task rivals_turn {
-  run while @exchange.turn == :rival and not @exchange.phase.is_over()
+  run while @exchange.turn == :rival and not @is_over
   restart on @record
 
   await sleep(rivals_pause)

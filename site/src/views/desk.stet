@@ -12,6 +12,7 @@ import ../words/courtesies
 import ../words/demands
 import ../words/names
 import ./traits { Traits }
+import ./verdict { Verdict }
 
 live dangers: List<Gift> = if advice.is_on { advice.shut_out(:you) } else { [] }
 
@@ -22,8 +23,7 @@ pub view Desk() {
       (:you, :choosing) => <Choosing/>
       (:rival, :placing(gift)) => <RivalPlacing gift={gift}/>
       (:rival, :choosing) => <RivalChoosing/>
-      (:you, :lost(_)) => <h2>"You have lost"</h2>
-      (:rival, :lost(_)) => <h2>"You have won"</h2>
+      (loser, :lost(gift)) => <Verdict loser={loser} gift={gift}/>
       (_, :truce) => <Truce/>
     }
   </section>

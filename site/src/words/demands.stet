@@ -1,4 +1,5 @@
 // The demands and objections, in words.
+import ../rules/faults { Fault }
 import ../rules/gifts { Demand, Gift, Habit }
 import ../rules/objections { Objection }
 import ./names { noun }
@@ -38,6 +39,33 @@ pub fn explain(objection: Objection, gift: Gift) -> Text {
     :blocks_the_door => "The {noun(gift)} would block the door."
     :cuts_off(stranded) => "There would be no path to the {noun(stranded)}."
   }
+}
+
+// This follows the number of positions and rotations that have the fault.
+pub fn fault_label(fault: Fault, gift: Gift) -> Str {
+  match fault {
+    :path => "would leave a gift with no path"
+    :noise if gift.habits.has(:noisy) => "would disturb a quiet gift"
+    :noise => "would be in earshot of a noise"
+    :appetite if gift.habits.has(:hungry) => "would have it eat a gift"
+    :appetite => "would get it eaten"
+    :room if gift.demands.has(:wall) => "would have no wall behind it"
+    :room if gift.demands.has(:headroom) => "would miss the dome"
+    :room if gift.demands.has(:window) => "would miss the sunlight"
+    :room if gift.demands.has(:warmth) => "would miss the warmth"
+    :room => "would be too sunny or warm"
+    :overlap => "would be on another gift"
+    :wall => "would be in the wall"
+  }
+}
+
+test fault_label {
+  :noise, :harp    => "would be in earshot of a noise"
+  :appetite, :poet => "would have it eat a gift"
+  :appetite, :cake => "would get it eaten"
+  :room, :clock    => "would have no wall behind it"
+  :room, :python   => "would miss the warmth"
+  :room, :cake     => "would be too sunny or warm"
 }
 
 test explain {
