@@ -6,6 +6,7 @@ import ./state/aim
 import ./state/game
 import ./views/catalog { Catalog }
 import ./views/desk { Desk }
+import ./views/post { Post }
 import ./views/realm { Realm }
 
 type Shortcut = turn | step(Offset)
@@ -49,7 +50,7 @@ view Page() {
     <main>
       <Realm queen={:you}/>
       <Realm queen={:rival}/>
-      <Catalog/>
+      if game.is_over { <Post/> } else { <Catalog/> }
       <Desk/>
     </main>
     <tooltips.Tooltips/>

@@ -24,3 +24,27 @@ pub table compliment(gift: Gift) -> Str {
   :cheese      => "Laid down in the year of your birth. Quite ancient."
   :parrot      => "It may repeat a few things that I’ve said."
 }
+
+// What's said of it afterward, by the queen who had to live with it.
+pub table thanks(gift: Gift) -> Str {
+  :giraffe     => "The giraffe has eaten a fresco that had been in my family for some time."
+  :organ       => "I had not known how much I valued silence until your organ came."
+  :peacock     => "The peacock screams at dawn, and so you are my first thought each day."
+  :elephant    => "We are all taking great care not to mention the elephant."
+  :gondola     => "The gondola wants only a canal to be of some use."
+  :harp        => "The harp has proved excellent for slicing eggs."
+  :orange_tree => "Your orange tree has borne fruit, every bit as sweet as its giver."
+  :chandelier  => "You must come and sit under the chandelier. The chain is very old."
+  :crocodile   => "Since the crocodile arrived, we have made a saving on footmen."
+  :tapestry    => "The moths speak very highly of your tapestry."
+  :telescope   => "By reversing the telescope, I can see you just as I should wish to."
+  :cannon      => "I have had the cannon pointed toward you, out of affection."
+  :python      => "The python has grown much attached to the Archbishop."
+  :ice_swan    => "The ice swan gives me a little more pleasure each day, as there is less of it."
+  :cake        => "My taster thought the cake delicious. He is greatly missed."
+  :portrait    => "Your portrait is so lifelike that the dogs will not go near it."
+  :poet        => "Your poet has found eleven rhymes for your name, and none can be repeated."
+  :clock       => "Your clock reminds me, every quarter of an hour, how long I have known you."
+  :cheese      => "The cheese has made itself known in every room, and in parts of the town."
+  :parrot      => "The parrot has been most informative."
+}
