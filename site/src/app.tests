@@ -235,3 +235,14 @@ test "a truce ends in letters too" {
   expect heading(tab) == "An uneasy truce"
   expect tab.count(css(".display")) == 20 and tab.count(css(".letter")) == 2
 }
+
+// The floor has 61 squares, of which the harp takes six and the cheese three.
+test "each queen's heading counts her own gifts and floor, and her face shows how she's faring" {
+  tab = open_after(samples.defeat()[..4])
+  expect tab.texts(css(".realm p"))
+    == ["1 gift on display, 55 squares bare", "1 gift on display, 58 squares bare"]
+  expect tab.name_of(css(".you .cameo")) == "Looking anxious"
+  wait(2s)
+  expect tab.name_of(css(".you .cameo")) == "Looking aghast"
+  expect tab.name_of(css(".rival .cameo")) == "Looking smug"
+}

@@ -7,6 +7,8 @@ import ../rules/palace { Palace }
 import ./aim
 import ./game
 
+const few_places = 3
+
 live setting = storage.slot("advice", true)
 
 pub live is_on = @setting.value
@@ -31,3 +33,9 @@ pub fn places(queen: Queen, gift: Gift) -> Int? {
 
 // The gifts that would defeat this queen, if she were sent one now.
 pub fn shut_out(queen: Queen) -> List<Gift> { @catalog.filter(gift => places(queen, gift) == 0) }
+
+pub fn is_scarce(queen: Queen, gift: Gift) -> Bool {
+  places(queen, gift) is some(count) and count <= few_places
+}
+
+pub fn is_pressed(queen: Queen) -> Bool { @catalog.any(gift => is_scarce(queen, gift)) }

@@ -9,9 +9,6 @@ import ../words/demands
 import ../words/names
 import ./traits { DemandEmblem, HabitEmblem }
 
-// A count is shown more boldly once it has fallen to this.
-const few_places = 3
-
 pub view Catalog() {
   <section class="catalog" id="catalog" class.open={game.is_your_choice}>
     <header>
@@ -81,7 +78,11 @@ view Entry(gift: Gift) {
 view Count(gift: Gift, queen: Queen) {
   count = advice.places(queen, gift) else return
 
-  <b class="count {queen.name}" class.scarce={count <= few_places} class.nowhere={count == 0}>
+  <b
+    class="count {queen.name}"
+    class.scarce={advice.is_scarce(queen, gift)}
+    class.nowhere={count == 0}
+  >
     {count}
   </b>
 }
