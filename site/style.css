@@ -10,6 +10,8 @@
   --font-size: 1rem;
   --radius: 6px;
 
+  --secondary: #ecdfbf;
+
   --night: #13292b;
   --paper: #fbf3df;
   --paper-shade: #e6d7b4;
@@ -38,6 +40,8 @@ body {
   border-radius: 4px;
   box-shadow: inset 0 0 0 5px var(--paper), inset 0 0 0 6px #c9a44f, 0 6px 20px #0007;
 }
+
+dialog h2 { margin: 0; color: var(--hers); font-size: 1.6rem; font-style: italic; font-weight: normal }
 
 @media (prefers-reduced-motion: reduce) {
   *, ::before, ::after { animation: none !important; transition: none !important }

@@ -6,6 +6,7 @@ import ./state/aim
 import ./state/game
 import ./views/catalog { Catalog }
 import ./views/desk { Desk }
+import ./views/invitation { Invitation }
 import ./views/post { Post }
 import ./views/realm { Realm }
 
@@ -40,19 +41,25 @@ fn press(event: KeyEvent) {
 }
 
 view Page() {
+  var is_inviting = false
+
   <div class="court light" on.keydown={press(event)}>
     <header>
       <hgroup>
         <h1>"With the Queen’s Compliments"</h1>
         <p>"Display every present. Send back something worse."</p>
       </hgroup>
+      <div class="row">
+        <button on.click={@is_inviting = true}>"New match"</button>
+      </div>
     </header>
     <main>
       <Realm queen={:you}/>
       <Realm queen={:rival}/>
       if game.is_over { <Post/> } else { <Catalog/> }
-      <Desk/>
+      <Desk on.play_again={@is_inviting = true}/>
     </main>
+    if @is_inviting { <Invitation on.close={@is_inviting = false}/> }
     <tooltips.Tooltips/>
   </div>
 }

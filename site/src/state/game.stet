@@ -3,7 +3,9 @@ import storage
 import worker
 
 import ../rules/exchange { Move }
+import ../rules/plans { Plan }
 import ../rules/record { Record }
+import ../rules/rival { Rival }
 
 var first_match = Record(:summer, :careless, new_seed())
 live saved = storage.slot("match", @first_match)
@@ -13,6 +15,8 @@ pub live exchange = @record.replay()
 
 fn new_seed() -> Int { Random.below(1_000_000) }
 
+pub fn begin(plan: Plan, rival: Rival) { @saved.set(Record(plan, rival, new_seed())) }
+
 // Makes a move for you, if it's your turn and the rules allow it.
 pub fn play(move: Move) {
   var next = copy @exchange
@@ -20,6 +24,7 @@ pub fn play(move: Move) {
 }
 
 pub live is_over = @exchange.phase.is_over()
+pub live is_under_way = @record.moves.size > 1 and not @is_over
 pub live is_your_choice = @exchange.turn == :you and @exchange.phase == :choosing
 
 // This changes whenever a present is sent, or another match begins.

@@ -16,7 +16,7 @@ import ./verdict { Verdict }
 
 live dangers: List<Gift> = if advice.is_on { advice.shut_out(:you) } else { [] }
 
-pub view Desk() {
+pub view Desk(on.play_again) {
   <section class="desk paper" aria-label="This turn" tabindex="-1">
     match (game.exchange.turn, game.exchange.phase) {
       (:you, :placing(gift)) => <Placing gift={gift}/>
@@ -25,6 +25,12 @@ pub view Desk() {
       (:rival, :choosing) => <RivalChoosing/>
       (loser, :lost(gift)) => <Verdict loser={loser} gift={gift}/>
       (_, :truce) => <Truce/>
+    }
+    if game.is_over {
+      // This appears where "Send it" was, so it mustn't answer the second half of a double click.
+      <button class="primary" on.click={if event.click_count < 2 { on.play_again() }}>
+        "Play again"
+      </button>
     }
   </section>
 }

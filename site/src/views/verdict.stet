@@ -1,6 +1,7 @@
 // What the desk shows once a queen has lost, which is why every position and rotation fails.
 import icons { Icon }
 
+import ../art/gift_art { GiftPicture }
 import ../rules/exchange { Queen }
 import ../rules/faults { Finding }
 import ../rules/gifts { Gift }
@@ -18,6 +19,7 @@ pub view Verdict(loser: Queen, gift: Gift) {
       "{if loser == :you { "You have" } else { "She has" }} no place for the {names.noun(gift)}."
     </p>
   </hgroup>
+  <div class="last-straw"><GiftPicture gift={gift}/></div>
   <div class="findings">
     <p>"All {inquest.attempts.size} positions and rotations fail:"</p>
     for finding in inquest.findings { <Reason finding={finding} gift={gift}/> }

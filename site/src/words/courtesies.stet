@@ -28,7 +28,7 @@ pub table compliment(gift: Gift) -> Str {
 // What's said of it afterward, by the queen who had to live with it.
 pub table thanks(gift: Gift) -> Str {
   :giraffe     => "The giraffe has eaten a fresco that had been in my family for some time."
-  :organ       => "I had not known how much I valued silence until your organ came."
+  :organ       => "Thanks to the organ, I now know how much I valued silence."
   :peacock     => "The peacock screams at dawn, and so you are my first thought each day."
   :elephant    => "We are all taking great care not to mention the elephant."
   :gondola     => "The gondola wants only a canal to be of some use."

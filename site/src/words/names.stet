@@ -1,7 +1,8 @@
-// What the page calls the queens and the gifts.
+// What the page calls the queens, the palaces and the gifts.
 import ../rules/exchange { Queen }
 import ../rules/gifts { Gift }
 import ../rules/placement { Placement }
+import ../rules/plans { Plan }
 import ../rules/rival { Rival }
 
 pub table queen_name(queen: Queen, rival: Rival) -> Str {
@@ -9,6 +10,18 @@ pub table queen_name(queen: Queen, rival: Rival) -> Str {
   :rival | :careless  => "Philippa"
   :rival | :shrewd    => "Hortensia"
   :rival | :merciless => "Brunhilde"
+}
+
+pub table reputation(rival: Rival) -> Str {
+  :careless  => "Careless. Puts things down anywhere."
+  :shrewd    => "Shrewd. Keeps room for what’s coming."
+  :merciless => "Merciless. Thinks a whole gift further."
+}
+
+pub table plan_name(plan: Plan) -> Str {
+  :summer => "Summer Palace"
+  :winter => "Winter Palace"
+  :folly  => "The Folly"
 }
 
 // The name that follows "the" in a sentence.
