@@ -1,6 +1,7 @@
 import json
 import test_tabs { css, open_tab, wait }
 
+import ./rules/gifts { Demand, Habit }
 import ./rules/record { Record }
 import ./rules/samples { exchanging, put }
 import ./steps { open_after, heading, held, place_giraffe, point_at_square, press_keys, status }
@@ -285,4 +286,12 @@ test "a victory is remembered for that rival and that palace, and a defeat isn't
   expect winner.count(css(".honor")) == 1 and winner.is_visible(css(".honor.summer"))
   winner.click("Brunhilde")
   expect winner.count(css(".honor")) == 0
+}
+
+test "the guide explains every demand and habit" {
+  tab = open_tab("/")
+  tab.click("How to play")
+  expect tab.count(css("dialog .emblem")) == Demand.all.size + Habit.all.size + 1
+  tab.click("Very well")
+  expect tab.count(css("dialog")) == 0
 }

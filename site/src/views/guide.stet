@@ -1,0 +1,61 @@
+// The dialog that explains the game.
+import widgets/dialog { Dialog }
+import widgets/shortcuts
+
+import ../state/keys
+import ./traits { DemandEmblem, HabitEmblem, PathEmblem }
+
+pub view Guide(on.close) {
+  <Dialog class="guide" aria-label="The etiquette of gifts" on.close={on.close()}>
+    <h2 tabindex="-1" autofocus>"The etiquette of gifts"</h2>
+    <p>
+      "Each turn, place the present that you’ve received, and send one back from the catalog. "
+      "Nothing is sent twice, and every gift on display must go on having all that it demands. "
+      <b>"The first queen with no acceptable place for her present loses."</b>
+    </p>
+    <Demands/>
+    <div class="advice">
+      <div>
+        <p>
+          "Click to place a present, and right-click to turn it. With a finger, drag it and use the "
+          "buttons. With the keys, Enter places it. A green dot marks where it fits, and a ring "
+          "where it would if you turned it."
+        </p>
+        <p>
+          "She always sends the gift that you have fewest places for. You can get rid of it first, by sending it to her."
+        </p>
+      </div>
+      <shortcuts.Sheet commands={keys.all}/>
+    </div>
+    <button class="primary" on.click={on.close()}>"Very well"</button>
+  </Dialog>
+}
+
+view Demands() {
+  <dl>
+    <dt><PathEmblem/>"A path"</dt>
+    <dd>
+      "Guests must be able to walk from the door to a side of every gift. No step is diagonal. You may cover the carpet if it can go another way."
+    </dd>
+    <dt><DemandEmblem demand={:wall}/>"A wall"</dt>
+    <dd>"All of its brick edge must be against a wall. Windows and the hearth count."</dd>
+    <dt><DemandEmblem demand={:headroom}/>"The dome"</dt>
+    <dd>"The giraffe’s head, or the top of the chandelier’s chain, must be on a blue square."</dd>
+    <dt><DemandEmblem demand={:window}/>"Sunlight"</dt>
+    <dd>"Some part of it must be on a yellow square, by a window."</dd>
+    <dt><DemandEmblem demand={:warmth}/>"Warmth"</dt>
+    <dd>"Some part of it must be on an orange square, by the hearth."</dd>
+    <dt><DemandEmblem demand={:cool}/>"Coolness"</dt>
+    <dd>"No part of it may be on a yellow or an orange square."</dd>
+    <dt><DemandEmblem demand={:quiet}/>"Quiet"</dt>
+    <dd>
+      "No "
+      <HabitEmblem habit={:noisy}/>
+      " noisy gift may be within two steps of it. Sound goes over other gifts."
+    </dd>
+    <dt><DemandEmblem demand={:safety}/>"Safety"</dt>
+    <dd>
+      "It’s food, so no " <HabitEmblem habit={:hungry}/> " hungry gift may share a side with it."
+    </dd>
+  </dl>
+}
