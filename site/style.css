@@ -5,6 +5,7 @@
 /* Each view's own styles are beside it, in src/. */
 :root {
   color-scheme: light;
+  scroll-behavior: smooth;
   --font-sans: "Iowan Old Style", "Palatino Linotype", Palatino, Georgia, "Liberation Serif", serif;
   --font-heading: var(--font-sans);
   --font-size: 1rem;
@@ -44,5 +45,6 @@ body {
 dialog h2 { margin: 0; color: var(--hers); font-size: 1.6rem; font-style: italic; font-weight: normal }
 
 @media (prefers-reduced-motion: reduce) {
+  :root { scroll-behavior: auto }
   *, ::before, ::after { animation: none !important; transition: none !important }
 }

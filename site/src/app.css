@@ -20,3 +20,11 @@ main {
   grid-template-areas: "yours desk hers" "below below below";
   gap: 0.8rem 1.25rem;
 }
+
+/* On a narrow screen the parts are stacked, and the desk stays at the bottom of the window. */
+@media (width < 62rem) {
+  .court { padding: 0.6rem 0.7rem }
+  main { display: flex; flex-wrap: wrap }
+  main > :global(*) { flex: 1 1 100%; min-width: 0; scroll-margin: 0.5rem 0 16rem }
+  main > :global(.realm) { flex-basis: 19rem }
+}

@@ -10,7 +10,25 @@ import ./views/invitation { Invitation }
 import ./views/post { Post }
 import ./views/realm { Realm }
 
+// This is long enough to see a gift land.
+const time_to_settle = 500ms
+
 type Popup = guide | invitation
+
+live scene_of_action: Text = if game.is_your_choice {
+  "catalog"
+} else {
+  "realm-{game.exchange.turn.name}"
+}
+
+// A narrow screen can't show everything at once, so it scrolls to where the next thing happens.
+task follow_the_action {
+  restart on @scene_of_action, game.delivery
+
+  if not Window.matches_media("(width < 62rem)") { return }
+  await sleep(time_to_settle)
+  Window.scroll_into_view(@scene_of_action)
+}
 
 view Page() {
   var popup: Popup? = none

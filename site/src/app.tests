@@ -295,3 +295,14 @@ test "the guide explains every demand and habit" {
   tab.click("Very well")
   expect tab.count(css("dialog")) == 0
 }
+
+test "on a phone, the palace and the desk are both in view, and nothing is too wide" {
+  set_time_limit(120s)
+  tab = open_tab("/")
+  tab.resize(360, 740)
+  tab.reload()
+  wait(2s)
+  (floor, desk) = (tab.bounding_box("Your palace"), tab.bounding_box(css(".desk")))
+  expect 0.0 <= floor.y and floor.y + floor.height <= desk.y and desk.y + desk.height <= 740.0
+  expect not tab.overflows_horizontally(css("html"))
+}

@@ -48,3 +48,18 @@ header label { width: auto; margin-left: auto; color: var(--paper); font-size: 0
 .scarce { background: var(--house); color: white }
 .nowhere { box-shadow: 0 0 0 2px var(--gold); animation: alarm 700ms infinite alternate }
 @keyframes alarm { to { scale: 1.2 } }
+
+@media (width < 76rem) {
+  .entry { padding-top: 1.1rem; font-size: 0.85rem }
+  .emblems { grid-auto-flow: column }
+}
+
+@media (width < 62rem) {
+  .entries { grid-template-columns: repeat(5, minmax(0, 1fr)) }
+}
+
+@media (width < 32rem) {
+  .entries { grid-template-columns: repeat(4, minmax(0, 1fr)) }
+  .entry { padding-top: 1.5rem }
+  .entry :global(.gift-picture) { width: 3.4rem; height: 3.4rem; justify-self: start }
+}

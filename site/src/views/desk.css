@@ -24,3 +24,15 @@ q { color: var(--faded-ink); font-style: italic; line-height: 1.2; text-wrap: ba
 .desk :global([role=status].risky) { background: #fbe3a6; color: #744700 }
 
 footer { display: grid; grid-auto-flow: column; grid-auto-columns: 1fr; gap: 0.5rem }
+
+@media (width < 62rem) {
+  .desk { order: 2; contain: none; gap: 0.4rem; min-height: 0; padding: 0.8rem }
+  h2 { font-size: 1.1rem }
+  .present { display: grid; grid-template-columns: 5rem auto; justify-content: center; gap: 0.2rem 0.7rem; font-size: 0.9rem; text-align: left }
+  .present:not(:has(q)), kbd { display: none }
+  .present :global(.gift-picture) { grid-row: span 2 }
+}
+
+@media (width < 62rem) and (height > 34rem) {
+  .desk:not(.final) { position: sticky; z-index: 2; bottom: 0.3rem }
+}

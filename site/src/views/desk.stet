@@ -17,7 +17,7 @@ import ./verdict { Verdict }
 live dangers: List<Gift> = if advice.is_on { advice.shut_out(:you) } else { [] }
 
 pub view Desk(on.play_again) {
-  <section class="desk paper" aria-label="This turn" tabindex="-1">
+  <section class="desk paper" class.final={game.is_over} aria-label="This turn" tabindex="-1">
     match (game.exchange.turn, game.exchange.phase) {
       (:you, :placing(gift)) => <Placing gift={gift}/>
       (:you, :choosing) => <Choosing/>

@@ -7,3 +7,8 @@ header { display: flex; align-items: center; gap: 0.7rem; height: 4.25rem; margi
 h2 { margin: 0; font-size: 1.25rem; color: var(--paper) }
 small { color: var(--paper-shade); font-size: 1rem; font-weight: normal }
 p { margin: 0; color: var(--paper-shade); font-size: 0.95rem }
+
+/* On a phone, the loser's palace goes next to the verdict. */
+@media (width < 41rem) {
+  .beaten { order: 1 }
+}

@@ -16,3 +16,7 @@ hgroup p { color: var(--ink); font-size: 1.05rem; font-weight: bold }
 .share { position: absolute; z-index: -1; inset: 0 auto 0 0; border-radius: inherit; background: #c9a44f44 }
 
 .stepper { display: grid; grid-template-columns: auto minmax(0, 1fr) 4.6rem; align-items: center; gap: 0.5rem }
+
+@media (width < 62rem) {
+  .last-straw { display: none }
+}
