@@ -27,10 +27,7 @@ pub view Desk(on.play_again) {
       (_, :truce) => <Truce/>
     }
     if game.is_over {
-      // This appears where "Send it" was, so it mustn't answer the second half of a double click.
-      <button class="primary" on.click={if event.click_count < 2 { on.play_again() }}>
-        "Play again"
-      </button>
+      <button class="primary" on.click={on.play_again()}>"Play again"</button>
     }
   </section>
 }

@@ -27,7 +27,7 @@ pub view Floor(queen: Queen) {
     class.active={@is_active}
     id="floor-{queen.name}"
     viewBox={room.view_box}
-    role="group"
+    role="application"
     aria-label={if queen == :you { "Your palace" } else { "Her palace" }}
     tabindex={if @is_active { 0 } else { -1 }}
     on.pointerdown={

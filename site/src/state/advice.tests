@@ -1,0 +1,41 @@
+import test_tabs { css, open_tab }
+
+import ../steps { open_after, press_keys, status }
+
+with test_tabs
+
+// The chandelier can hang four ways from each of the dome's four squares. The giraffe takes two of
+// those squares, and its back stops the chandelier from hanging toward the door.
+test "the catalog counts each gift's places in both palaces, as the present moves" {
+  tab = open_tab("/")
+  expect tab.texts(css("#entry-chandelier .count")) == ["16", "16"]
+  press_keys(tab, "left up")
+  expect tab.texts(css("#entry-chandelier .you")) == ["4"]
+  expect tab.texts(css("#entry-chandelier .rival")) == ["16"]
+  expect tab.count(css("#entry-giraffe .count")) == 0
+  tab.press("enter")
+  tab.click("Chandelier")
+  expect status(tab) == "She has 16 places for it."
+}
+
+test "dots mark where the present can go as it's turned" {
+  tab = open_tab("/")
+  expect tab.count(css(".fits")) == 3
+  for point in ["140 140", "180 140", "140 180"] {
+    expect tab.count(css(".fits[transform='translate({point})']")) == 1
+  }
+
+  tab.click("Turn it")
+  tab.click("Turn it")
+  expect tab.count(css(".fits")) == 2
+}
+
+test "the chamberlain warns of the gifts that you'd have no place for, unless he's dismissed" {
+  tab = open_after([:send(:harp)])
+  press_keys(tab, "up up")
+  expect status(tab) == "That will do, but leaves no place for the giraffe or the chandelier."
+  tab.click("Chamberlain’s advice")
+  expect status(tab) == "That will do."
+  tab.reload()
+  expect tab.count(css(".count, .fits, .fits-if-turned")) == 0
+}

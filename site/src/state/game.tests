@@ -1,0 +1,86 @@
+import json
+import test_tabs { css, open_tab, wait }
+
+import ../rules/samples { exchanging, put }
+import ../steps { heading, held, open_after, place_giraffe, press_keys }
+
+with test_tabs
+
+test "nothing can be sent until the present is placed, and then only what hasn't been sent" {
+  tab = open_tab("/")
+  expect tab.is_disabled("Organ")
+  place_giraffe(tab)
+  expect not tab.is_disabled("Organ")
+  expect tab.is_disabled("Giraffe") and tab.is_disabled("Send it")
+}
+
+test "she displays what you send, and sends something back" {
+  set_time_limit(120s)
+  tab = open_tab("/")
+  place_giraffe(tab)
+  tab.click("Cake")
+  tab.click("Organ")
+  tab.double_click("Send it")
+  expect heading(tab) == "You have sent her an organ"
+
+  // Nothing that you press during her turn has any effect.
+  press_keys(tab, "up r enter")
+  wait(3s)
+  expect tab.name_of(css("#floor-rival .display")).starts_with("Organ at")
+  expect heading(tab) == "She has sent you a chandelier"
+  expect held(tab) == "Holding: Chandelier at column 5, row 6"
+  expect tab.texts(css(".gone .caption")) == ["Giraffe", "Organ", "Chandelier"]
+  expect tab.texts(css(".gone i")) == ["sent to you", "sent to her", "sent to you"]
+}
+
+test "a present can be placed again until you've sent one back" {
+  tab = open_tab("/")
+  place_giraffe(tab)
+  tab.click("Organ")
+  tab.click("Place again")
+  expect tab.count(css(".display")) == 0 and not tab.is_checked("Organ")
+  press_keys(tab, "right enter")
+  expect tab.name_of(css(".display")) == "Giraffe at column 5, row 4"
+  tab.click("Send it")
+  expect not tab.is_visible("Place again")
+}
+
+test "a reload keeps the match, even while she's thinking" {
+  tab = open_tab("/")
+  place_giraffe(tab)
+  tab.click("Organ")
+  tab.click("Send it")
+  tab.reload()
+  wait(3s)
+  expect tab.count(css(".display")) == 2
+  expect heading(tab) == "She has sent you a chandelier"
+}
+
+test "two tabs show one match, and she moves just once between them" {
+  (first, second) = (open_tab("/"), open_tab("/"))
+  place_giraffe(first)
+  second.click("Organ")
+  second.click("Send it")
+  wait(10s)
+  for tab in [first, second] { expect heading(tab) == "She has sent you a chandelier" }
+  stored = json.decode<Record>(first.stored(:local, "match") else "")
+  expect stored.moves.size == 5
+}
+
+test "a saved match that's damaged, or that cheats, breaks no rule" {
+  tab = open_after(exchanging([put(:giraffe, 7, 3), put(:giraffe, 3, 3)]))
+  expect tab.name_of(css(".display")) == "Giraffe at column 4, row 4"
+  tab.store(:local, "match", "not a match")
+  tab.reload()
+  expect heading(tab) == "She has sent you a giraffe"
+}
+
+test "the match goes on when the browser won't save it" {
+  tab = open_tab("/")
+  tab.set_storage_full(true)
+  place_giraffe(tab)
+  tab.click("Organ")
+  tab.click("Send it")
+  wait(3s)
+  expect heading(tab) == "She has sent you a chandelier"
+}

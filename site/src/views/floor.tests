@@ -1,0 +1,73 @@
+import test_tabs { css, open_tab }
+
+import ../rules/samples { exchanging, put }
+import ../steps { heading, held, open_after, point_at_square, press_keys, status }
+
+with test_tabs
+
+test "a giraffe is waiting at the door, and can't be left there" {
+  tab = open_tab("/")
+  expect heading(tab) == "She has sent you a giraffe"
+  expect held(tab) == "Holding: Giraffe at column 5, row 5"
+  expect tab.is_disabled("Place it here")
+}
+
+test "the keys move a present, turn it and put it down, but only where it's acceptable" {
+  tab = open_tab("/")
+  press_keys(tab, "left left enter")
+  expect status(tab) == "The giraffe needs its top under the dome."
+  expect tab.count(css(".display")) == 0
+  press_keys(tab, "right up r enter")
+  expect tab.name_of(css("#floor-you .display")) == "Giraffe at column 4, row 4, turned 90°"
+  expect tab.attribute(css(".display"), "transform") == "translate(140 140) rotate(90)"
+}
+
+test "the mouse carries a present, turns it with its right button, and places it with a click" {
+  set_time_limit(120s)
+  tab = open_tab("/")
+  point_at_square(tab, "Your palace", 0, 0)
+  expect held(tab) == "Holding: Giraffe at column 2, row 2"
+  point_at_square(tab, "Your palace", 3, 2)
+  tab.right_click("Your palace")
+  expect tab.count(css(".display")) == 0
+  tab.double_click("Your palace")
+  expect tab.name_of(css(".display")) == "Giraffe at column 4, row 3, turned 90°"
+}
+
+test "a press that's let go outside the palace places nothing, and nor does one on hers" {
+  set_time_limit(120s)
+  tab = open_tab("/")
+  point_at_square(tab, "Your palace", 3, 3)
+  tab.pointer_down()
+  point_at_square(tab, "Her palace", 3, 3)
+  tab.pointer_up()
+  tab.click("Her palace")
+  expect not tab.is_disabled("Place it here")
+  expect tab.count(css(".display")) == 0
+}
+
+test "a finger only moves a present, and the button places it" {
+  set_time_limit(120s)
+  tab = open_tab("/")
+  tab.finger_down("Your palace", 140.0, 140.0)
+  tab.finger_up()
+  expect tab.count(css(".display")) == 0
+  tab.tap("Place it here")
+  expect tab.name_of(css(".display")) == "Giraffe at column 4, row 4"
+}
+
+test "the carpet leads to a present as soon as it's held somewhere acceptable" {
+  tab = open_tab("/")
+  expect tab.attribute(css("#floor-you .carpet"), "d") == ""
+  press_keys(tab, "up")
+  expect tab.attribute(css("#floor-you .carpet"), "d") == "M180 260L180 220"
+  expect tab.attribute(css("#floor-rival .carpet"), "d") == ""
+}
+
+test "the floor shows how far a noise carries, and which gift is making it" {
+  tab = open_after(exchanging([put(:clock, 8, 1), put(:organ, 3, 0)]) + [:send(:peacock)])
+  expect tab.count(css(".in-earshot")) == 9 and tab.count(css(".objecting")) == 0
+  press_keys(tab, "up up right right")
+  expect status(tab) == "The peacock would hear the clock."
+  expect tab.name_of(css(".objecting")) == "Clock at column 9, row 2"
+}

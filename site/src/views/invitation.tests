@@ -1,0 +1,46 @@
+import test_tabs { css, open_tab, wait }
+
+import ../rules/samples
+import ../steps { held, open_after, place_giraffe, press_keys }
+
+with test_tabs
+
+test "a new match that's begun while she's thinking gets none of the old one" {
+  tab = open_tab("/")
+  place_giraffe(tab)
+  tab.click("Organ")
+  tab.click("Send it")
+  for target in ["New match", "Hortensia", "The Folly", "Begin"] { tab.click(target) }
+  wait(5s)
+  expect tab.is_visible("Queen Hortensia") and tab.count(css(".display")) == 0
+  expect held(tab) == "Holding: Tapestry at column 7, row 7"
+}
+
+test "a new match that's canceled changes nothing, and its keys don't reach the present" {
+  tab = open_after(samples.eve_of_victory()[..13])
+  before = held(tab)
+  tab.click("New match")
+  expect tab.is_visible("This ends the match that you’re playing.")
+  tab.click("Brunhilde")
+  press_keys(tab, "r up escape")
+  expect tab.is_visible("Queen Philippa") and held(tab) == before
+  tab.click("New match")
+  expect tab.is_checked("Philippa")
+}
+
+test "a victory is remembered for that rival and that palace, and a defeat isn't one" {
+  tab = open_after(samples.defeat())
+  tab.click("Play again")
+  expect tab.count(css(".honor")) == 0
+  tab.close()
+
+  winner = open_after(samples.eve_of_victory() + [:send(:parrot)])
+  for target in ["Play again", "Begin"] { winner.click(target) }
+  wait(5s)
+  expect held(winner) == "Holding: Giraffe at column 5, row 5"
+  winner.reload()
+  winner.click("New match")
+  expect winner.count(css(".honor")) == 1 and winner.is_visible(css(".honor.summer"))
+  winner.click("Brunhilde")
+  expect winner.count(css(".honor")) == 0
+}

@@ -1,0 +1,23 @@
+import test_tabs { css }
+
+import ../rules/samples
+import ../steps { heading, open_after }
+
+with test_tabs
+
+test "each queen thanks the other for what she was sent, and the loser makes her excuses" {
+  tab = open_after(samples.defeat())
+  expect tab.texts(css(".letter h2")) == ["My dearest Philippa,", "My dearest Adelaide,"]
+  expect tab.texts(css(".letter b")) == ["Adelaide R.", "Philippa R."]
+  (yours, hers) = (tab.texts(css(".letter.you p")), tab.texts(css(".letter.rival p")))
+  expect yours[0] == "The harp has proved excellent for slicing eggs."
+  expect yours[1].starts_with("As for the giraffe, the one spot that would do is taken up")
+  expect hers[0] == "The cheese has made itself known in every room, and in parts of the town."
+  expect hers[1].starts_with("I was desolate to hear that you have no room for the giraffe.")
+}
+
+test "a truce ends in letters too" {
+  tab = open_after(samples.whole_catalog())
+  expect heading(tab) == "An uneasy truce"
+  expect tab.count(css(".display")) == 20 and tab.count(css(".letter")) == 2
+}

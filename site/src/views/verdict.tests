@@ -1,0 +1,52 @@
+import test_tabs { css, wait }
+
+import ../rules/samples
+import ../steps { heading, held, open_after, press_keys, status }
+
+with test_tabs
+
+// The parrot fills three squares of a block of four. There are 8 × 6 such blocks and four
+// rotations, so 192 attempts are on the grid and 60 are off it. Another 3 + 4 + 3 are on the
+// hearth.
+test "sending a gift that she can't place wins, and the page shows why" {
+  tab = open_after(samples.eve_of_victory())
+  tab.click("Parrot")
+  expect status(tab) == "She has nowhere at all to put it. How unfortunate."
+  tab.click("Send it")
+  expect heading(tab) == "Triumph!" and tab.is_visible("She has no place for the parrot.")
+  expect tab.texts(css(".reason b")).sum(count => count.to_int() else 0) == 252
+  expect tab.texts(css(".reason.wall")) == ["70 would be in the wall"]
+
+  tab.click(css(".reason.noise"))
+  expect tab.name_of(css("#floor-rival .held")) == "Holding: Parrot at column 5, row 1"
+  expect status(tab) == "The python would hear the parrot."
+  tab.type("Attempt", "252")
+  expect held(tab) == "Holding: Parrot at column 9, row 7, turned 270°"
+  expect status(tab) == "The parrot would be in the wall."
+}
+
+test "after a defeat, the footmen try each position until they're stopped" {
+  tab = open_after(samples.defeat())
+  expect heading(tab) == "Disgrace!" and tab.is_visible("You have no place for the giraffe.")
+  wait(3.5s)
+  expect tab.is_visible("3 of 252")
+  tab.click("Pause")
+  wait(5s)
+  expect tab.is_visible("3 of 252")
+  tab.click("Try each in turn")
+  expect tab.is_visible("4 of 252")
+
+  // Taking the present from them stops them too, and it still can't be put down.
+  press_keys(tab, "r enter")
+  taken = held(tab)
+  wait(5s)
+  expect held(tab) == taken and tab.count(css("#floor-you .display")) == 1
+}
+
+test "a double click that sends the winning gift doesn't go on to hide the verdict" {
+  set_time_limit(120s)
+  tab = open_after(samples.eve_of_victory())
+  tab.click("Parrot")
+  tab.double_click("Send it")
+  expect heading(tab) == "Triumph!" and tab.count(css("dialog")) == 0
+}
