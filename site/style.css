@@ -11,7 +11,7 @@
   --font-size: 1rem;
   --radius: 6px;
 
-  --secondary: #ecdfbf;
+  --secondary: #efe3c6;
 
   --night: #13292b;
   --paper: #fbf3df;

@@ -17,7 +17,13 @@ import ./verdict { Verdict }
 live dangers: List<Gift> = if advice.is_on { advice.shut_out(:you) } else { [] }
 
 pub view Desk(on.play_again) {
-  <section class="desk paper" class.final={game.is_over} aria-label="This turn" tabindex="-1">
+  <section
+    class="desk paper"
+    class.final={game.is_over}
+    aria-label="This turn"
+    aria-live={if game.is_over { "off" } else { "polite" }}
+    tabindex="-1"
+  >
     match (game.exchange.turn, game.exchange.phase) {
       (:you, :placing(gift)) => <Placing gift={gift}/>
       (:you, :choosing) => <Choosing/>
@@ -42,7 +48,12 @@ view Placing(gift: Gift) {
     class.risky={aim.can_put_down and not @dangers.is_empty()}
   >
     if not aim.has_moved {
-      "Courtesy forbids refusing. Find it a place in your palace."
+      "Courtesy forbids refusing. "
+      if advice.is_on {
+        "Move it to a green dot in your palace."
+      } else {
+        "Find it a place in your palace."
+      }
     } else if aim.objection is some(objection) {
       {demands.explain(objection, gift)}
     } else {

@@ -31,11 +31,14 @@ pub view Floor(queen: Queen) {
     aria-label={if queen == :you { "Your palace" } else { "Her palace" }}
     tabindex={if @is_active { 0 } else { -1 }}
     on.pointerdown={
-      @click_places = @is_active and not event.touch and not event.pen
+      @click_places = @is_active and is_plain_click(event)
       follow(event)
     }
     on.pointermove={follow(event)}
-    on.click={if @click_places and square_under(event) is not none { aim.put_down() }}
+    on.pointerup={
+      if @click_places and square_under(event) is not none { aim.put_down() }
+      @click_places = false
+    }
     on.contextmenu={
       if not @is_active { return }
       event.prevent_default()
@@ -49,12 +52,17 @@ pub view Floor(queen: Queen) {
     <Door plan={@palace.plan}/>
     for display in @palace.displays key display.gift { <Display display={display}/> }
     if @is_active and aim.attempt is some(attempt) {
-      <Held attempt={attempt}/>
       if advice.is_on {
         <Hints palace={@palace} gift={attempt.gift} rotation={attempt.rotation}/>
       }
+      <Held attempt={attempt}/>
     }
   </svg>
+}
+
+// On a Mac, a click with Ctrl held is a right click.
+fn is_plain_click(event: PointerEvent) -> Bool {
+  event.button == 0 and not (event.ctrl or event.touch or event.pen)
 }
 
 fn square_under(event: PointerEvent) -> Square? {

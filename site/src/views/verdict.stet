@@ -11,7 +11,7 @@ import ../words/demands
 import ../words/names
 
 pub view Verdict(loser: Queen, gift: Gift) {
-  <hgroup>
+  <hgroup role="alert">
     <h2>
       if loser == :you { "Disgrace!" } else { "Triumph!" }
     </h2>
