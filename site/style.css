@@ -12,6 +12,7 @@
   --radius: 6px;
 
   --secondary: #efe3c6;
+  --input: #857560;
 
   --night: #13292b;
   --paper: #fbf3df;
