@@ -27,3 +27,11 @@ test "a nudge brings a gift onto the grid, and leaves one that's already there" 
   expect placement.nudged_inside().squares().size == size
   expect (placement.nudged_inside() == placement) == (placement.squares().size == size)
 }
+
+test "the next rotation is a quarter turn on, both as it's drawn and as it's played" (
+  part: Offset,
+  rotation: Rotation,
+) {
+  expect rotation.next().degrees == (rotation.degrees + 90) % 360
+  expect part.rotated(rotation.next()) == part.rotated(rotation).rotated(:quarter)
+}

@@ -13,6 +13,16 @@ pub Rival is Json
 
 // Her move in this position, or none if it isn't her turn. The seed decides between equal places.
 pub fn Rival.next_move(self, exchange: Exchange, seed: Int) -> Move? {
+  // She never stalls, and never proposes a move that would be refused.
+  claim (result is not none) == (exchange.turn == :rival and not exchange.phase.is_over())
+  claim if result is some(:send(gift)) {
+    exchange.phase == :choosing and most_troublesome(exchange) == gift
+  }
+
+  claim if result is some(:place(new)) {
+    exchange.phase == :placing(new.gift) and exchange.hers.would_accept(new)
+  }
+
   if exchange.turn != :rival { return none }
   match exchange.phase {
     :choosing => :send(try most_troublesome(exchange))
@@ -50,6 +60,9 @@ const worry_with_no_place = 10_000
 const worry_in_defeat = 1_000_000
 
 fn Rival.choose_place(self, exchange: Exchange, gift: Gift, seed: Int) -> Placement? {
+  claim if result is some(new) { new.gift == gift and exchange.hers.would_accept(new) }
+  claim if result is none { exchange.hers.has_no_place_for(gift) }
+
   var places = exchange.hers.places_for(gift), rng = random.stream(seed, exchange.sent.size)
   rng.shuffle(edit places)
   if self == :careless { return places.first() }

@@ -30,3 +30,22 @@ fn count_shut_out(take exchange: Exchange, rival: Rival, seed: Int) -> Int {
   while rival.next_move(exchange, seed) is some(move) { expect exchange.play(move) }
   exchange.catalog().count(gift => not exchange.hers.has_room_for(gift))
 }
+
+test "the merciless rival sees a trap that the shrewd one walks into" {
+  set_time_limit(120s)
+  start = after(samples.whole_catalog()[..10] + [:send(:crocodile)])
+  expect count_traps(start, :shrewd) > 0
+  expect count_traps(start, :merciless) == 0
+}
+
+// A trap is a gift that leaves no room for some other, wherever she puts it.
+fn count_traps(take exchange: Exchange, rival: Rival) -> Int {
+  while rival.next_move(exchange, 1) is some(move) { expect exchange.play(move) }
+  catalog = exchange.catalog()
+  catalog.count(
+    gift => exchange.hers.places_for(gift).all(
+      place => exchange.hers.showing(place) is some(crowded)
+        and catalog.any(other => other != gift and not crowded.has_room_for(other))
+    )
+  )
+}
