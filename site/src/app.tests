@@ -79,3 +79,11 @@ test "clicking about at random breaks nothing" {
   tab.run_random_steps(40)
   expect tab.count(css(".floor")) == 2
 }
+
+test "the desk and the catalog show each gift's own demands and habits" {
+  tab = open_tab("/")
+  expect tab.texts(css(".desk li"))
+    == ["Needs its top under the dome", "Eats any food beside it", "Needs a path from the door"]
+  expect tab.count(css("#entry-organ .emblem")) == 2
+  expect tab.count(css("#entry-organ .wall, #entry-organ .noisy")) == 2
+}

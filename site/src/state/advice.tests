@@ -1,5 +1,6 @@
 import test_tabs { css, open_tab }
 
+import ../rules/samples { exchanging, put }
 import ../steps { open_after, press_keys, status }
 
 with test_tabs
@@ -20,7 +21,7 @@ test "the catalog counts each gift's places in both palaces, as the present move
 
 test "dots mark where the present can go as it's turned" {
   tab = open_tab("/")
-  expect tab.count(css(".fits")) == 3
+  expect tab.count(css(".fits")) == 3 and tab.count(css(".fits-if-turned")) == 4
   for point in ["140 140", "180 140", "140 180"] {
     expect tab.count(css(".fits[transform='translate({point})']")) == 1
   }
@@ -38,4 +39,11 @@ test "the chamberlain warns of the gifts that you'd have no place for, unless he
   expect status(tab) == "That will do."
   tab.reload()
   expect tab.count(css(".count, .fits, .fits-if-turned")) == 0
+}
+
+// The chandelier is in her palace, so the giraffe is the only gift left that needs the dome.
+test "the chamberlain says when there's one gift that you have to get rid of" {
+  moves =
+    exchanging([put(:cheese, 4, 2), put(:chandelier, 3, 3), put(:ice_swan, 4, 3, rotation: :half)])
+  expect status(open_after(moves)) == "You have no place for the giraffe. Send it before she does."
 }

@@ -84,3 +84,13 @@ test "the match goes on when the browser won't save it" {
   wait(3s)
   expect heading(tab) == "She has sent you a chandelier"
 }
+
+test "the gift that you last sent isn't still chosen on your next turn" {
+  tab = open_tab("/")
+  place_giraffe(tab)
+  tab.click("Organ")
+  tab.click("Send it")
+  wait(3s)
+  press_keys(tab, "r r up up up up enter")
+  expect heading(tab) == "Return the compliment" and tab.is_disabled("Send it")
+}

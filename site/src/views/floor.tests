@@ -71,3 +71,21 @@ test "the floor shows how far a noise carries, and which gift is making it" {
   expect status(tab) == "The peacock would hear the clock."
   expect tab.name_of(css(".objecting")) == "Clock at column 9, row 2"
 }
+
+test "the floor shows where a hungry gift could reach the cheese" {
+  tab = open_after(exchanging([put(:cheese, 8, 1), put(:organ, 3, 0)]) + [:send(:poet)])
+  expect tab.count(css(".in-reach")) == 4 and tab.count(css(".in-earshot")) == 0
+}
+
+test "the squares that are painted warm, domed and sunlit are the ones in the plan" {
+  tab = open_tab("/")
+  expect painted(tab, "warm") == "M0 40;M40 40;M40 80;M40 120;M0 160;M40 160;"
+  expect painted(tab, "domed") == "M120 80;M160 80;M120 120;M160 120;"
+  expect painted(tab, "sunlit")
+    == "M40 0;M80 0;M200 0;M240 0;M320 80;M320 120;M320 160;M40 240;M80 240;"
+}
+
+// The top left corner of each square that has this color.
+fn painted(tab: test_tabs.BrowserTab, tile: Str) -> Text {
+  (tab.attribute(css("#floor-you .{tile}"), "d") else "").replace("h40v40h-40z", ";")
+}
