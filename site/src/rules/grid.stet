@@ -62,9 +62,7 @@ pub fn Square.neighbors(self) -> List<Square> {
 pub fn all_squares() -> List<Square> {
   claim every square: Square { result.has(square) }
 
-  squares = List.filled_by(columns * rows, i => Square { x: i % columns, y: i / columns })
-  prove every square: Square { squares[square.index()] == square }
-  squares
+  List.filled_by(columns * rows, i => Square { x: i % columns, y: i / columns })
 }
 
 fn Square.index(self) -> Size { @y * columns + @x }
@@ -90,11 +88,5 @@ pub fn SquareSet.add_all(edit self, added: [Square]) {
     @has(square) == (added.has(square) or (old self).has(square))
   }
 
-  for done, next in added {
-    invariant every square: Square {
-      @has(square) == (added[..done].has(square) or (old self).has(square))
-    }
-
-    @add(next)
-  }
+  for next in added { @add(next) }
 }

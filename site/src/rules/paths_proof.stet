@@ -48,7 +48,6 @@ proof fn nothing_is_missed(plan: Plan, displays: [Placement], reached: SquareSet
   }
 }
 
-// A walk ends one step beyond a shorter walk, whose end has been explored.
 proof fn walks_are_followed(plan: Plan, displays: [Placement], reached: SquareSet, steps: Steps) {
   require is_finished(plan, displays, reached)
   claim every end: Square {
@@ -59,6 +58,8 @@ proof fn walks_are_followed(plan: Plan, displays: [Placement], reached: SquareSe
 
   if steps.count > 0 {
     walks_are_followed(plan, displays, reached, Steps { count: steps.count - 1 })
+
+    // A walk ends one step beyond a shorter walk, whose end has been explored.
     prove every before: Square {
       if can_walk_in(plan, displays, before, steps.count - 1) {
         is_explored(plan, displays, reached, before)
