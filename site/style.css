@@ -11,9 +11,6 @@
   --font-size: 1rem;
   --radius: 6px;
 
-  --secondary: #efe3c6;
-  --input: #857560;
-
   --night: #13292b;
   --paper: #fbf3df;
   --paper-shade: #e6d7b4;
@@ -42,6 +39,9 @@ body {
   border-radius: 4px;
   box-shadow: inset 0 0 0 5px var(--paper), inset 0 0 0 6px #c9a44f, 0 6px 20px #0007;
 }
+
+:is(.paper, dialog) button:not(.primary, .plain) { background: #ecdfbf }
+:is(.paper, dialog) button:not(.primary, .plain):hover { background: #e2d1a8 }
 
 dialog h2 { margin: 0; color: var(--hers); font-size: 1.6rem; font-style: italic; font-weight: normal }
 
