@@ -20,6 +20,18 @@ It's written in Stet, whose pages are experimental. It has been tried only in Ch
 - A queen loses only when every position and rotation of her new present fails.
 - The rival always sends the most troublesome gift, which is the one that has the fewest places in your palace.
 
+| Demand or habit | Gifts |
+|-|-|
+| A wall | organ, tapestry, portrait, clock |
+| The dome | giraffe, chandelier |
+| Sunlight | orange tree, telescope, parrot |
+| Warmth | crocodile, python |
+| Coolness | cannon, ice swan, cake, cheese |
+| Quiet | peacock, harp, python, poet |
+| Safety | orange tree, cake, cheese |
+| Noisy | organ, elephant, cannon, clock, parrot |
+| Hungry | giraffe, elephant, crocodile, poet |
+
 Where the brief was silent, the rival sends first, gifts turn but don't flip, and you may place your present again until you've sent one back. If all twenty gifts find a place, it's a truce. The rivals differ only in how well they arrange their own palaces.
 
 ## What's proved

@@ -50,6 +50,13 @@ test "a hungry gift eats what's beside it, but not across a corner" {
   expect verdict([put(:cheese, 3, 2)], put(:poet, 5, 3)) is none
 }
 
+test "the crocodile eats, the cannon is heard, and the elephant does both" {
+  expect verdict([put(:crocodile, 2, 3)], put(:cheese, 4, 2)) == :suffers(:crocodile, :hungry)
+  expect verdict([put(:cannon, 4, 1)], put(:peacock, 4, 4)) == :suffers(:cannon, :noisy)
+  expect verdict([put(:elephant, 4, 1)], put(:cheese, 5, 4)) == :suffers(:elephant, :hungry)
+  expect verdict([put(:elephant, 4, 1)], put(:peacock, 4, 4)) == :suffers(:elephant, :noisy)
+}
+
 test "nothing stands in the doorway" { expect verdict([], put(:peacock, 4, 5)) == :blocks_the_door }
 
 test "a new gift can't cut off an old one, or go where nobody can reach it" {
