@@ -5,6 +5,7 @@ import ./gifts { Gift }
 import ./palace { Palace }
 import ./placement { Placement }
 import ./plans { Plan }
+import ./protocol { Situation }
 
 pub type Queen = you | rival
 
@@ -37,6 +38,7 @@ pub type Exchange {
   pub readonly turn: Queen,
   pub readonly phase: Phase,
 }
+  claim @yours.plan == @hers.plan
   // Each item in the catalog is sent once at most.
   claim every later in 0..@sent.size {
     every earlier in 0..later { @sent[earlier] != @sent[later] }
@@ -68,8 +70,21 @@ spec fn shows(palace: Palace, gift: Gift) -> Bool {
   any display in palace.displays { display.gift == gift }
 }
 
+pub spec fn Exchange.situation(self) -> Situation {
+  Situation {
+    plan: @yours.plan,
+    yours: @yours.displays,
+    hers: @hers.displays,
+    sent: @sent,
+    turn: @turn,
+    phase: @phase,
+  }
+}
+
 // The rival starts it.
 pub fn Exchange.new(plan: Plan) -> Exchange {
+  claim result.situation() == protocol.start(plan)
+
   Exchange { yours: Palace(plan), hers: Palace(plan), sent: [], turn: :rival, phase: :choosing }
 }
 
@@ -92,12 +107,34 @@ pub fn Exchange.recipient_of(self, gift: Gift) -> Queen? {
 
 // Makes a move for the queen whose turn it is. Returns false, and changes nothing, if she may not.
 pub fn Exchange.play(edit self, move: Move) -> Bool {
+  claim result == (old self).situation().allows(move)
+  claim if result { @situation() == (old self).situation().after(move) }
   claim if not result { identical(self, old self) }
   claim if (old @phase).is_over() { not result }
+
+  // No move, lawful or not, shifts or removes a gift that's on display.
+  claim every display in old @yours.displays { @yours.displays.has(display) }
+  claim every display in old @hers.displays { @hers.displays.has(display) }
 
   match move {
     :send(gift) => @send(gift)
     :place(new) => @place(new)
+  }
+}
+
+// A match never gets stuck, and the page never calls it over while there's a move to make.
+pub proof fn goes_on_until_it_is_over(exchange: Exchange) {
+  claim exchange.phase.is_over() != any move: Move { exchange.situation().allows(move) }
+
+  prove every gift: Gift {
+    exchange.situation().allows(:send(gift))
+      == (exchange.phase == :choosing and not exchange.sent.has(gift))
+  }
+
+  prove every new: Placement {
+    exchange.situation().allows(:place(new))
+      == (exchange.phase == :placing(new.gift)
+        and exchange.palace_of(exchange.turn).would_accept(new))
   }
 }
 

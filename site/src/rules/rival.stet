@@ -15,6 +15,7 @@ pub Rival is Json
 pub fn Rival.next_move(self, exchange: Exchange, seed: Int) -> Move? {
   // She never stalls, and never proposes a move that would be refused.
   claim (result is not none) == (exchange.turn == :rival and not exchange.phase.is_over())
+  claim if result is some(move) { exchange.situation().allows(move) }
   claim if result is some(:send(gift)) {
     exchange.phase == :choosing and most_troublesome(exchange) == gift
   }

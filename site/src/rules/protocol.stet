@@ -1,0 +1,60 @@
+// How a match goes from one move to the next. None of this runs. It's the statement of the rules
+// that exchange.stet is proved to keep, so it uses that file's types and none of its functions.
+import ./etiquette
+import ./exchange { Move, Phase, Queen }
+import ./gifts { Gift }
+import ./placement { Placement }
+import ./plans { Plan }
+
+// All that there is to know about a match at one moment.
+pub spec data Situation {
+  plan: Plan,
+  yours: List<Placement>,
+  hers: List<Placement>,
+  sent: List<Gift>,
+  turn: Queen,
+  phase: Phase,
+}
+
+pub spec fn start(plan: Plan) -> Situation {
+  Situation { plan, yours: [], hers: [], sent: [], turn: :rival, phase: :choosing }
+}
+
+// Whether the queen whose turn it is may make this move.
+pub spec fn Situation.allows(self, move: Move) -> Bool {
+  match move {
+    :send(gift) => @phase == :choosing and not @sent.has(gift)
+    :place(new) => @phase == :placing(new.gift) and @could_display(@turn, new)
+  }
+}
+
+// What comes of a move that's allowed.
+pub spec fn Situation.after(self, move: Move) -> Situation {
+  match move {
+    :send(gift) => @after_sending(gift)
+    :place(new) => @after_placing(new)
+  }
+}
+
+pub spec fn Situation.after_sending(self, gift: Gift) -> Situation {
+  receiver = if @turn == :you { Queen.rival } else { Queen.you }
+  has_a_place = any new: Placement { new.gift == gift and @could_display(receiver, new) }
+  phase = if has_a_place { Phase.placing(gift) } else { Phase.lost(gift) }
+  Situation { ..self, sent: @sent + [gift], turn: receiver, phase }
+}
+
+pub spec fn Situation.after_placing(self, new: Placement) -> Situation {
+  was_the_last = every gift: Gift { @sent.has(gift) }
+  phase = if was_the_last { Phase.truce } else { Phase.choosing }
+  match @turn {
+    :you => Situation { ..self, yours: @yours + [new], phase }
+    :rival => Situation { ..self, hers: @hers + [new], phase }
+  }
+}
+
+pub spec fn Situation.could_display(self, queen: Queen, new: Placement) -> Bool {
+  match queen {
+    :you => etiquette.is_acceptable(@plan, @yours + [new])
+    :rival => etiquette.is_acceptable(@plan, @hers + [new])
+  }
+}
