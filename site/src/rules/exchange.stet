@@ -57,6 +57,14 @@ pub type Exchange {
   }
   claim @sent.size
     == @yours.displays.size + @hers.displays.size + (if @phase.present() is none { 0 } else { 1 })
+  // The presents go to each queen in turn, and stay with her.
+  claim (@turn == :you) == (@sent.size % 2 == 1)
+  claim every position in 0..@sent.size {
+    is_in_hand = @phase.present() == @sent[position]
+    is_in_hand == (position == @sent.size - 1 and @phase.present() is not none)
+      and shows(@yours, @sent[position]) == (position % 2 == 0 and not is_in_hand)
+      and shows(@hers, @sent[position]) == (position % 2 == 1 and not is_in_hand)
+  }
   // A queen is never left choosing from nothing, and nobody escapes by a truce while a gift is
   // left.
   claim if @phase == :choosing {
@@ -101,6 +109,9 @@ pub fn Exchange.catalog(self) -> List<Gift> {
 
 // Who has been sent this gift, if anyone. The queens take turns, and the first gift comes to you.
 pub fn Exchange.recipient_of(self, gift: Gift) -> Queen? {
+  claim every queen: Queen { (result == queen) == @situation().is_with(queen, gift) }
+  claim (result is not none) == @sent.has(gift)
+
   position = try @sent.find(gift)
   if position % 2 == 0 { :you } else { :rival }
 }

@@ -36,3 +36,10 @@ test "a queen who has no place for her present has lost, and nothing more can be
 test "there's a truce once the whole catalog is on display" {
   expect samples.after(samples.whole_catalog()).phase == :truce
 }
+
+test "a gift's recipient is the queen who displays it, holds it or lost by it" {
+  exchange = samples.after(samples.defeat())
+  expect [Gift.harp, :cheese, :giraffe, :cake].map(gift => exchange.recipient_of(gift))
+    == [some(Queen.you), some(Queen.rival), some(Queen.you), none]
+  expect samples.after(samples.defeat()[..3]).recipient_of(:cheese) == :rival
+}

@@ -58,3 +58,10 @@ pub spec fn Situation.could_display(self, queen: Queen, new: Placement) -> Bool 
     :rival => etiquette.is_acceptable(@plan, @hers + [new])
   }
 }
+
+// The queen has the gift on display, or has it in her hands.
+pub spec fn Situation.is_with(self, queen: Queen, gift: Gift) -> Bool {
+  displays = if queen == :you { @yours } else { @hers }
+  (any display in displays { display.gift == gift })
+    or (@turn == queen and (@phase == :placing(gift) or @phase == :lost(gift)))
+}
