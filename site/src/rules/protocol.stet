@@ -1,5 +1,5 @@
 // How a match goes from one move to the next. None of this runs. It's the statement of the rules
-// that exchange.stet is proved to keep, so it uses that file's types and none of its functions.
+// that exchange.stet and record.stet are proved to keep, so it calls none of their functions.
 import ./etiquette
 import ./exchange { Move, Phase, Queen }
 import ./gifts { Gift }
@@ -18,6 +18,13 @@ pub spec data Situation {
 
 pub spec fn start(plan: Plan) -> Situation {
   Situation { plan, yours: [], hers: [], sent: [], turn: :rival, phase: :choosing }
+}
+
+// Where a list of moves leads. One that isn't allowed when its turn comes is passed over.
+pub spec fn outcome(plan: Plan, moves: [Move]) -> Situation {
+  last = moves.last() else return start(plan)
+  before = outcome(plan, moves[..moves.size - 1])
+  if before.allows(last) { before.after(last) } else { before }
 }
 
 // Whether the queen whose turn it is may make this move.

@@ -3,6 +3,7 @@ import json { Json }
 
 import ./exchange { Exchange, Move }
 import ./plans { Plan }
+import ./protocol
 import ./rival { Rival, most_troublesome }
 
 pub data Record { plan: Plan, rival: Rival, seed: Int, moves: List<Move> }
@@ -16,6 +17,15 @@ pub fn Record.new(plan: Plan, rival: Rival, seed: Int) -> Record {
 
 // A move that breaks the rules is passed over.
 pub fn Record.replay(self) -> Exchange {
+  claim result.situation() == protocol.outcome(@plan, @moves)
+
+  // However the record was tampered with, it's played in its own palace, and nothing is made up.
+  claim result.yours.plan == @plan and result.hers.plan == @plan
+  claim every gift in result.sent { @moves.has(:send(gift)) }
+  claim every display in result.yours.displays + result.hers.displays {
+    @moves.has(:place(display))
+  }
+
   var exchange = Exchange(@plan)
   for move in @moves { _ = exchange.play(move) }
   exchange

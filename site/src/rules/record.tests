@@ -1,0 +1,32 @@
+import ./samples { put }
+
+const giraffe = put(:giraffe, 3, 3)
+
+fn record_of(moves: [Move]) -> Record { Record { plan: :summer, rival: :careless, seed: 1, moves } }
+
+test "a new match keeps its settings, and has her first present at your door" {
+  (plan, rival) = (each(Plan.all), each(Rival.all))
+  record = Record(plan, rival, 7)
+  expect (record.plan, record.rival, record.seed) == (plan, rival, 7)
+
+  exchange = record.replay()
+  expect exchange.yours.plan == plan and exchange.hers.plan == plan
+  expect exchange.turn == :you and exchange.phase is :placing(_)
+  expect exchange.phase.present() == most_troublesome(Exchange(plan))
+}
+
+test "a replay passes over unlawful moves, and goes on to those after them" {
+  exchange = record_of([
+    :place(giraffe), :send(:giraffe), :send(:cake), :place(put(:giraffe, 7, 3)), :place(giraffe),
+    :send(:giraffe), :send(:organ),
+  ]).replay()
+  expect exchange.sent == [:giraffe, :organ] and exchange.yours.displays == [giraffe]
+  expect (exchange.turn, exchange.phase) == (:rival, :placing(:organ))
+}
+
+test "a match that's already saved in somebody's browser can still be read" {
+  text = `{"plan":"summer","rival":"careless","seed":1,"moves":[{"send":"giraffe"},`
+    + `{"place":{"gift":"giraffe","at":{"x":4,"y":3},"rotation":"quarter"}}]}`
+  expect json.decode<Record>(text)
+    == record_of(samples.exchanging([put(:giraffe, 4, 3, rotation: :quarter)]))
+}
