@@ -62,4 +62,4 @@ Where the brief was silent, the rival sends first, gifts turn but don't flip, an
 | art/ | The gifts, the rooms and the queens, in SVG |
 | words/ | Names, explanations and insults |
 
-The page uses Stet's look, icons, dialogs, tooltips and shortcuts. It leaves out extra/data_table, since the catalog is a set of pictures to choose from, and the reasons for a defeat are a few buttons in a fixed order. It has no toasts, since each message belongs on the desk, beside the present. It doesn't need extra/undo, since the one step that can be taken back is just the last saved move.
+The page uses Stet's look, icons, dialogs, tooltips and shortcuts. It leaves out extra/data_table, since the catalog is a set of pictures to choose from, and the reasons for a defeat are a few buttons in a fixed order. It has no toasts, since each message belongs on the desk, beside the present. It doesn't need extra/undo, since the one step that can be taken back is just the last lawful move.

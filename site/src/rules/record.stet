@@ -3,7 +3,7 @@ import json { Json }
 
 import ./exchange { Exchange, Move }
 import ./plans { Plan }
-import ./protocol
+import ./protocol { Situation }
 import ./rival { Rival, most_troublesome }
 
 pub data Record { plan: Plan, rival: Rival, seed: Int, moves: List<Move> }
@@ -29,4 +29,34 @@ pub fn Record.replay(self) -> Exchange {
   var exchange = Exchange(@plan)
   for move in @moves { _ = exchange.play(move) }
   exchange
+}
+
+// The match as it was before you placed your latest present, or none if you haven't placed it or
+// have since sent one back. The moves that were passed over after it go too, since one of them
+// might be lawful once the present is back in your hands.
+pub fn Record.taken_back(self) -> Record? {
+  spec now = protocol.outcome(@plan, @moves)
+  claim (result is not none) == (now.turn == :you and now.phase == :choosing)
+  claim if result is some(earlier) {
+    earlier == Record { ..self, moves: earlier.moves }
+      and now.yours.last() is some(latest)
+      and protocol.outcome(@plan, earlier.moves)
+        == Situation { ..now, yours: now.yours[..now.yours.size - 1], phase: :placing(latest.gift) }
+  }
+
+  var exchange = Exchange(@plan), last_lawful = 0
+  for index, move in @moves {
+    invariant exchange.situation() == protocol.outcome(@plan, @moves[..index])
+    invariant if exchange.turn == :you and exchange.phase == :choosing {
+      before = protocol.outcome(@plan, @moves[..last_lawful])
+      0 <= last_lawful < index
+        and before.allows(@moves[last_lawful])
+        and before.after(@moves[last_lawful]) == exchange.situation()
+    }
+
+    if exchange.play(move) { last_lawful = index }
+  }
+
+  if exchange.turn != :you or exchange.phase != :choosing { return none }
+  Record { ..self, moves: @moves[..last_lawful] }
 }

@@ -30,3 +30,11 @@ test "a match that's already saved in somebody's browser can still be read" {
   expect json.decode<Record>(text)
     == record_of(samples.exchanging([put(:giraffe, 4, 3, rotation: :quarter)]))
 }
+
+test "only your own placement can be taken back, and only until you've sent a gift" {
+  moves = samples.whole_catalog()
+  for count in 0..=moves.size {
+    expected = if count % 4 == 2 { some(record_of(moves[..count - 1])) } else { none }
+    expect record_of(moves[..count]).taken_back() == expected
+  }
+}

@@ -24,7 +24,7 @@ pub fn play(move: Move) {
 }
 
 pub live is_over = @exchange.phase.is_over()
-pub live is_under_way = @record.moves.size > 1 and not @is_over
+pub live is_under_way = not @exchange.yours.displays.is_empty() and not @is_over
 pub live is_your_choice = @exchange.turn == :you and @exchange.phase == :choosing
 
 // This changes whenever a present is sent, or another match begins.
@@ -32,7 +32,7 @@ pub live delivery = (@record.seed, @exchange.sent.size)
 
 // You may move your latest present until you've sent one back.
 pub fn take_back() {
-  if @is_your_choice { save_moves(@record, @record.moves[..@record.moves.size - 1]) }
+  if @record.taken_back() is some(earlier) { save_moves(@record, earlier.moves) }
 }
 
 // She pauses before each move, so that you can follow what she does.

@@ -45,6 +45,19 @@ test "a present can be placed again until you've sent one back" {
   expect not tab.is_visible("Place again")
 }
 
+// The second placement would become lawful if only the first were dropped.
+test "one press takes a placement back, though unlawful moves were saved after it" {
+  (resending, moving) = (Move.send(:giraffe), Move.place(put(:giraffe, 4, 3)))
+  for unlawful in [[resending][..], [moving][..], [moving, resending][..]] {
+    tab = open_after(exchanging([put(:giraffe, 3, 3)]) + unlawful)
+    tab.click("Place again")
+    expect heading(tab) == "She has sent you a giraffe" and tab.count(css(".display")) == 0
+    tab.reload()
+    expect heading(tab) == "She has sent you a giraffe"
+    tab.close()
+  }
+}
+
 test "a reload keeps the match, even while she's thinking" {
   tab = open_tab("/")
   place_giraffe(tab)

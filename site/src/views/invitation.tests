@@ -28,6 +28,16 @@ test "a new match that's canceled changes nothing, and its keys don't reach the 
   expect tab.is_checked("Philippa")
 }
 
+test "a match isn't under way until you've placed something, whatever else was saved" {
+  tab = open_after([:send(:giraffe), :send(:cake)])
+  tab.click("New match")
+  expect tab.is_visible("Begin") and not tab.is_visible("This ends the match that you’re playing.")
+  tab.click("Cancel")
+  place_giraffe(tab)
+  tab.click("New match")
+  expect tab.is_visible("This ends the match that you’re playing.")
+}
+
 test "a victory is remembered for that rival and that palace, and a defeat isn't one" {
   tab = open_after(samples.defeat())
   tab.click("Play again")
