@@ -18,6 +18,7 @@ It's written in Stet, whose pages are experimental. It has been tried only in Ch
 - A placement has to respect the demands of every gift that's already on display.
 - Each gift in the catalog is sent once at most, and none can be refused.
 - A queen loses only when every position and rotation of her new present fails.
+- A *place* is a position and a rotation, so two places may cover the same squares. In a corner the portrait can back onto either wall, which gives it 24 places in the empty Summer Palace, on 20 different sets of squares.
 - The rival always sends the most troublesome gift, which is the one that has the fewest places in your palace.
 
 | Demand or habit | Gifts |
@@ -41,13 +42,14 @@ Where the brief was silent, the rival sends first, gifts turn but don't flip, an
 - Both palaces are always acceptable, and the present in hand is refused a place exactly when it would make its palace unacceptable.
 - The search for paths finds exactly the squares that a guest could walk to.
 - The objection that the rules give to a placement is true of it.
+- A gift's places are exactly its acceptable positions and rotations, each listed once.
 - No gift is sent twice. Every gift that has been sent is on display, apart from the one in hand, and nothing else is.
 - A queen has lost exactly when her present fails on every square, in every rotation. There's a truce only if the catalog is empty, and no move is accepted once the match is over.
 - On her turn, the rival always proposes a move that's allowed. No gift left in the catalog has fewer places in your palace than the one that she sends.
 
 ## What's only tested
 
-- What the proofs take as given: the gifts' shapes, how they turn, how steps are counted, the floor plans, and that no place is counted twice.
+- What the proofs take as given: the gifts' shapes, how they turn, how steps are counted, and the floor plans.
 - What the page shows, including the wording of objections, the counts and dots, the carpet, the tally of reasons for a defeat, and the letters.
 - The mouse, touch and keys, taking a placement back, saving, playing in two tabs, and fitting a phone.
 - That the better rivals place their gifts better, which is checked in two positions.

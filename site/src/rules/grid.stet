@@ -61,6 +61,7 @@ pub fn Square.neighbors(self) -> List<Square> {
 // Every square, in reading order.
 pub fn all_squares() -> List<Square> {
   claim every square: Square { result.has(square) }
+  claim result.size == columns * rows and result.all_distinct(square => square)
 
   List.filled_by(columns * rows, i => Square { x: i % columns, y: i / columns })
 }

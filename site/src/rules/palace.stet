@@ -38,8 +38,10 @@ pub fn Palace.showing(self, new: Placement) -> Palace? {
   Palace { plan: @plan, displays: @displays + [new] }
 }
 
+// A place is a position and a rotation, so two places may cover the same squares.
 pub fn Palace.places_for(self, gift: Gift) -> List<Placement> {
   claim every new: Placement { result.has(new) == (new.gift == gift and @would_accept(new)) }
+  claim result.all_distinct(new => new)
 
   all_placements(gift).filter(new => @objection_to(new) is none)
 }

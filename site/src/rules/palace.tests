@@ -75,6 +75,12 @@ test "the tapestry's places are along each stretch of wall that's long enough" {
     == [6, 4, 2, 0]
 }
 
+test "a portrait in a corner has two places on the same squares, one against each wall" {
+  places = Palace(:summer).places_for(:portrait)
+  footprints = places.map(place => grid.all_squares().filter(square => place.covers(square)))
+  expect (places.size, Set.of(footprints).size) == (24, 20)
+}
+
 test "an empty palace has room for any gift" {
   expect Palace(each(Plan.all)).has_room_for(each(Gift.all))
 }

@@ -20,9 +20,10 @@ pub fn Placement.squares(self) -> List<Square> {
   @gift.shape().filter_map(part => @square_of(part))
 }
 
-// Every position and rotation of a gift.
+// Every position and rotation of a gift, once each.
 pub fn all_placements(gift: Gift) -> List<Placement> {
   claim every placement: Placement { result.has(placement) == (placement.gift == gift) }
+  claim result.size == 252 and result.all_distinct(placement => placement)
 
   squares = grid.all_squares()
   Rotation.all.flat_map(rotation => squares.map(at => Placement { gift, at, rotation }))

@@ -19,6 +19,10 @@ test "the catalog counts each gift's places in both palaces, as the present move
   expect status(tab) == "She has 16 places for it."
 }
 
+test "the catalog counts positions and rotations, even where two cover the same squares" {
+  expect open_tab("/").texts(css("#entry-portrait .count")) == ["24", "24"]
+}
+
 test "dots mark where the present can go as it's turned" {
   tab = open_tab("/")
   expect tab.count(css(".fits")) == 3 and tab.count(css(".fits-if-turned")) == 4
