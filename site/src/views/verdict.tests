@@ -25,6 +25,27 @@ test "sending a gift that she can't place wins, and the page shows why" {
   expect status(tab) == "The parrot would be in the wall."
 }
 
+// The giraffe needs a block of 2 × 4, of which there are 8 × 4 one way and 6 × 6 the other. So 136
+// attempts are on the grid and 116 are off it. Another 11 are on the hearth.
+test "the slider shows each position and rotation once, under the reason that it's counted for" {
+  set_time_limit(120s)
+  tab = open_after(samples.defeat())
+  var shown = Set<Text>(), tally = Map<Text, Int>()
+  for attempt in reverse 1..=252 {
+    tab.type("Attempt", "{attempt}")
+    shown.add(held(tab))
+    reason = tab.texts(css(".reason[aria-pressed=true]")).join(" and ")
+    tally.get_or_insert("{reason}: {status(tab)}", 0) += 1
+  }
+
+  expect shown.size == 252
+  expect tally.map((reason, count) => (count, reason)) == [
+    (127, "127 would be in the wall: The giraffe would be in the wall."),
+    (59, "59 would be on another gift: The harp is in the way."),
+    (66, "66 would miss the dome: The giraffe needs its top under the dome."),
+  ]
+}
+
 test "after a defeat, the footmen try each position until they're stopped" {
   tab = open_after(samples.defeat())
   expect heading(tab) == "Disgrace!" and tab.is_visible("You have no place for the giraffe.")
