@@ -76,4 +76,5 @@ task return_to_the_door {
 
   @target = none
   @rotation = :upright
+  @may_stick_out = false
 }

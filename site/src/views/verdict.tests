@@ -64,6 +64,13 @@ test "after a defeat, the footmen try each position until they're stopped" {
   expect held(tab) == taken and tab.count(css("#floor-you .display")) == 1
 }
 
+test "once the footmen have been, the next match's present still waits inside the palace" {
+  tab = open_after(samples.defeat())
+  wait(2s)
+  for target in ["Play again", "Begin"] { tab.click(target) }
+  expect held(tab) == "Holding: Giraffe at column 5, row 5"
+}
+
 test "a double click that sends the winning gift doesn't go on to hide the verdict" {
   set_time_limit(120s)
   tab = open_after(samples.eve_of_victory())
