@@ -47,7 +47,11 @@ pub table Habit.offends(self) -> Demand {
 const shapes: List<List<Offset>> = Gift.all.map(gift => read_outline(gift.outline))
 
 // The squares that the gift covers when it's upright, measured from the one that it's held by.
-pub fn Gift.shape(self) -> [Offset] { shapes[Int(self)] }
+pub fn Gift.shape(self) -> [Offset] {
+  claim result.has(Offset { x: 0, y: 0 })
+
+  shapes[Int(self)]
+}
 
 const tops: List<List<Offset>> = shapes.map(shape => shape.filter(part => part.y == shape[0].y))
 

@@ -44,13 +44,51 @@ pub fn Offset.rotated(self, rotation: Rotation) -> Offset {
   }
 }
 
+// A shape turns clockwise, a quarter at a time, and is never stretched or flipped.
+pub proof fn turning_keeps_a_shape(a: Offset, b: Offset, rotation: Rotation) {
+  spec turned_a = a.rotated(rotation)
+  spec turned_b = b.rotated(rotation)
+  claim a.rotated(:upright) == a and up.rotated(:quarter) == right
+  claim a.rotated(rotation.next()) == turned_a.rotated(:quarter)
+
+  // The dot product fixes lengths and angles, and the cross product rules out a mirror image.
+  claim turned_a.x * turned_b.x + turned_a.y * turned_b.y == a.x * b.x + a.y * b.y
+  claim turned_a.x * turned_b.y - turned_a.y * turned_b.x == a.x * b.y - a.y * b.x
+}
+
 // Returns none if the move would leave the grid.
 pub fn Square.moved(self, offset: Offset) -> Square? {
+  claim every end: Square {
+    (result == end) == (end.x - @x == offset.x and end.y - @y == offset.y)
+  }
+
   Square { x: try Column.of(@x + offset.x), y: try Row.of(@y + offset.y) }
 }
 
 // A step goes along a row or a column, so squares that meet at a corner are two steps apart.
 pub fn Square.steps_to(self, other: Square) -> Int { (@x - other.x).abs() + (@y - other.y).abs() }
+
+// The rules ask only about these distances: overlapping, side by side, and within earshot.
+pub proof fn steps_go_across_sides(a: Square, b: Square) {
+  claim (a.steps_to(b) <= 0) == (a == b)
+  claim (a.steps_to(b) == 1) == share_a_side(a, b)
+  claim (a.steps_to(b) == 2)
+    == (a != b and any between: Square { share_a_side(a, between) and share_a_side(between, b) })
+
+  // The square between them is at a corner, or else halfway along a line.
+  spec between = if a.x != b.x and a.y != b.y {
+    Square { x: a.x, y: b.y }
+  } else {
+    Square { x: (a.x + b.x) / 2, y: (a.y + b.y) / 2 }
+  }
+
+  prove if a.steps_to(b) == 2 { share_a_side(a, between) and share_a_side(between, b) }
+}
+
+pub spec fn share_a_side(a: Square, b: Square) -> Bool {
+  (a.x == b.x and (a.y == b.y + 1 or b.y == a.y + 1))
+    or (a.y == b.y and (a.x == b.x + 1 or b.x == a.x + 1))
+}
 
 pub fn Square.neighbors(self) -> List<Square> {
   claim every other: Square { result.has(other) == (@steps_to(other) == 1) }

@@ -29,6 +29,10 @@ pub fn all_placements(gift: Gift) -> List<Placement> {
   Rotation.all.flat_map(rotation => squares.map(at => Placement { gift, at, rotation }))
 }
 
+// A gift that's held off the grid would stick out of it, so those are all the positions worth
+// trying.
+pub proof fn covers_its_own_position(placement: Placement) { claim placement.covers(placement.at) }
+
 // The nearest placement to this one that has no part off the grid.
 pub fn Placement.nudged_inside(self) -> Placement {
   var x: Int = @at.x, y: Int = @at.y
