@@ -31,6 +31,23 @@ pub fn Record.replay(self) -> Exchange {
   exchange
 }
 
+// The match with your move added, or none if it isn't your turn or the rules don't allow it.
+pub fn Record.with_your_move(self, move: Move) -> Record? {
+  spec now = protocol.outcome(@plan, @moves)
+  claim (result is not none) == (now.turn == :you and now.allows(move))
+  claim if result is some(later) {
+    later == Record { ..self, moves: later.moves }
+      and protocol.outcome(@plan, later.moves) == now.after(move)
+  }
+
+  // You can never arrange her palace for her.
+  claim if result is some(later) { protocol.outcome(@plan, later.moves).hers == now.hers }
+
+  var exchange = @replay()
+  if exchange.turn != :you or not exchange.play(move) { return none }
+  Record { ..self, moves: @moves + [move] }
+}
+
 // The match as it was before you placed your latest present, or none if you haven't placed it or
 // have since sent one back. The moves that were passed over after it go too, since one of them
 // might be lawful once the present is back in your hands.

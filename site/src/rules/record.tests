@@ -31,6 +31,15 @@ test "a match that's already saved in somebody's browser can still be read" {
     == record_of(samples.exchanging([put(:giraffe, 4, 3, rotation: :quarter)]))
 }
 
+test "you can make your own lawful moves, and none of hers" {
+  moves = samples.whole_catalog()
+  for count, move in moves {
+    expected = if count % 4 is (1 | 2) { some(record_of(moves[..count + 1])) } else { none }
+    expect record_of(moves[..count]).with_your_move(move) == expected
+    expect record_of(moves[..count + 1]).with_your_move(move) is none
+  }
+}
+
 test "only your own placement can be taken back, and only until you've sent a gift" {
   moves = samples.whole_catalog()
   for count in 0..=moves.size {

@@ -19,8 +19,7 @@ pub fn begin(plan: Plan, rival: Rival) { @saved.set(Record(plan, rival, new_seed
 
 // Makes a move for you, if it's your turn and the rules allow it.
 pub fn play(move: Move) {
-  var next = copy @exchange
-  if next.turn == :you and next.play(move) { save_moves(@record, @record.moves + [move]) }
+  if @record.with_your_move(move) is some(later) { save_moves(@record, later.moves) }
 }
 
 pub live is_over = @exchange.phase.is_over()
