@@ -3,18 +3,14 @@ import json
 import test_tabs { BrowserTab, css, open_tab }
 
 import ./rules/exchange { Move }
+import ./rules/plans { Plan }
 import ./rules/record { Record }
+import ./rules/rival { Rival }
 
-// Opens the page on a match in the Summer Palace, after these moves.
-pub fn open_after(moves: [Move]) -> BrowserTab {
+// Opens the page on a match, after these moves.
+pub fn open_after(moves: [Move], plan: Plan = :summer, rival: Rival = :careless) -> BrowserTab {
   tab = open_tab("/")
-  tab.store(:local, "match", json.encode(Record {
-    plan: :summer,
-    rival: :careless,
-    seed: 1,
-    moves,
-  }))
-
+  tab.store(:local, "match", json.encode(Record { plan, rival, seed: 1, moves }))
   tab.reload()
   tab
 }

@@ -76,8 +76,46 @@ test "two tabs show one match, and she moves just once between them" {
   second.click("Send it")
   wait(10s)
   for tab in [first, second] { expect heading(tab) == "She has sent you a chandelier" }
-  stored = json.decode<Record>(first.stored(:local, "match") else "")
-  expect stored.moves.size == 5
+  expect stored_match(first).moves.size == 5
+}
+
+fn stored_match(tab: test_tabs.BrowserTab) -> Record {
+  json.decode<Record>(tab.stored(:local, "match") else "")
+}
+
+test "a tab that missed another's move can't unsend the gift, or send a second" {
+  tab = open_after(exchanging([put(:giraffe, 3, 3)]))
+  tab.click("Cake")
+  var newer = stored_match(tab)
+  newer.moves.push(:send(:organ))
+  tab.store(:local, "match", json.encode(newer), is_heard: false)
+
+  tab.click(each("Place again", "Send it"))
+  expect stored_match(tab) == newer
+  expect heading(tab) == "You have sent her an organ"
+}
+
+test "a rival who missed the start of a new match makes no move in it" {
+  tab = open_after(exchanging([put(:giraffe, 3, 3)]) + [:send(:organ)])
+  newer = Record(:summer, :careless, 2)
+  tab.store(:local, "match", json.encode(newer), is_heard: false)
+  wait(5s)
+  expect stored_match(tab) == newer
+  expect heading(tab) == "She has sent you a giraffe"
+}
+
+// Each of the three would put the cannon somewhere different.
+test "it's the rival whom you chose who places her present" {
+  set_time_limit(120s)
+  moves = samples.whole_catalog()[..10] + [:send(:cannon)]
+  replies = Rival.all.filter_map(rival => rival.next_move(samples.after(moves), 1))
+  expect Set.of(replies).size == 3
+  for i, rival in Rival.all {
+    tab = open_after(moves, rival: rival)
+    wait(2s)
+    expect stored_match(tab).moves == moves + [replies[i]]
+    tab.close()
+  }
 }
 
 test "a saved match that's damaged, or that cheats, breaks no rule" {

@@ -1,6 +1,6 @@
 import test_tabs { css, open_tab, wait }
 
-import ../rules/samples
+import ../rules/samples { put }
 import ../steps { held, open_after, place_giraffe, press_keys }
 
 with test_tabs
@@ -53,4 +53,21 @@ test "a victory is remembered for that rival and that palace, and a defeat isn't
   expect winner.count(css(".honor")) == 1 and winner.is_visible(css(".honor.summer"))
   winner.click("Brunhilde")
   expect winner.count(css(".honor")) == 0
+}
+
+test "a truce isn't a victory" {
+  tab = open_after(samples.whole_catalog())
+  tab.click("Play again")
+  expect tab.is_visible("Begin") and tab.count(css(".honor")) == 0
+}
+
+// Her cannon has taken the whole dome when the giraffe arrives.
+test "a victory over another rival, in another palace, is credited there" {
+  moves = samples.exchanging([put(:cake, 3, 3), put(:cannon, 6, 4), put(:cheese, 6, 2)])
+  tab = open_after(moves + [:send(:giraffe)], plan: :winter, rival: :shrewd)
+  tab.click("Play again")
+  expect tab.is_checked("Hortensia") and tab.is_checked("Winter Palace")
+  expect tab.count(css(".honor")) == 1 and tab.is_visible(css(".honor.winter"))
+  tab.click("Philippa")
+  expect tab.count(css(".honor")) == 0
 }
