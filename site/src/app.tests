@@ -23,6 +23,12 @@ test "each queen's heading counts her own gifts and floor, and her face shows ho
   expect tab.name_of(css(".rival .cameo")) == "Looking smug"
 }
 
+// Your four gifts take 21 squares, and her three take 17.
+test "the headings differ when one queen has a gift more" {
+  expect open_after(samples.eve_of_victory()).texts(css(".realm p"))
+    == ["4 gifts on display, 40 squares bare", "3 gifts on display, 44 squares bare"]
+}
+
 test "the guide explains every demand and habit" {
   tab = open_tab("/")
   tab.click("How to play")

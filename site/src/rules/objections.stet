@@ -23,6 +23,10 @@ pub fn Objection.subject(self) -> Gift? {
   }
 }
 
+expect [
+  Objection.collides(:harp), :suffers(:harp, :noisy), :disturbs(:harp, :noisy), :cuts_off(:harp),
+].all(objection => objection.subject() == :harp)
+
 // What each objection alleges.
 pub spec fn is_true(
   objection: Objection,

@@ -23,6 +23,14 @@ test "the catalog counts positions and rotations, even where two cover the same 
   expect open_tab("/").texts(css("#entry-portrait .count")) == ["24", "24"]
 }
 
+test "a count of three or fewer is marked as scarce, and a count of none as nowhere" {
+  tab = open_after(samples.eve_of_victory())
+  counts = tab.texts(css(".entry .count"))
+  expect ["0", "3", "4"].all(count => counts.has(count))
+  expect tab.texts(css(".count.nowhere")) == counts.filter(count => count == "0")
+  expect tab.texts(css(".count.scarce")) == counts.filter(count => count is ("0" | "1" | "2" | "3"))
+}
+
 test "dots mark where the present can go as it's turned" {
   tab = open_tab("/")
   expect tab.count(css(".fits")) == 3 and tab.count(css(".fits-if-turned")) == 4

@@ -22,6 +22,14 @@ test "the keys move a present, turn it and put it down, but only where it's acce
   expect tab.attribute(css(".display"), "transform") == "translate(140 140) rotate(90)"
 }
 
+test "the keys stop a present at the wall, and a new match sets it upright at the door" {
+  tab = open_after([:send(:tapestry)])
+  press_keys(tab, "r right right right right right")
+  expect held(tab) == "Holding: Tapestry at column 9, row 5, turned 90°"
+  for target in ["New match", "Begin"] { tab.click(target) }
+  expect held(tab) == "Holding: Giraffe at column 5, row 5"
+}
+
 test "the mouse carries a present, turns it with its right button, and places it with a click" {
   set_time_limit(120s)
   tab = open_tab("/")
@@ -64,6 +72,12 @@ test "the carpet leads to a present as soon as it's held somewhere acceptable" {
   expect tab.attribute(css("#floor-rival .carpet"), "d") == ""
 }
 
+test "each palace has its own carpet" {
+  tab = open_after(exchanging([put(:cake, 4, 5), put(:peacock, 4, 2)]))
+  expect tab.attribute(css("#floor-you .carpet"), "d") == "M180 260L180 220"
+  expect tab.attribute(css("#floor-rival .carpet"), "d") == "M180 260L180 220L180 180L180 140"
+}
+
 test "the floor shows how far a noise carries, and which gift is making it" {
   tab = open_after(exchanging([put(:clock, 8, 1), put(:organ, 3, 0)]) + [:send(:peacock)])
   expect tab.count(css(".in-earshot")) == 9 and tab.count(css(".objecting")) == 0
@@ -83,6 +97,12 @@ test "the squares that are painted warm, domed and sunlit are the ones in the pl
   expect painted(tab, "domed") == "M120 80;M160 80;M120 120;M160 120;"
   expect painted(tab, "sunlit")
     == "M40 0;M80 0;M200 0;M240 0;M320 80;M320 120;M320 160;M40 240;M80 240;"
+}
+
+test "another floor plan is drawn with its own squares and door" {
+  tab = open_after([:send(:cake)], plan: :winter)
+  expect painted(tab, "domed") == "M200 160;M240 160;M200 200;M240 200;"
+  expect tab.count(css("#floor-rival > g[transform='translate(100 260)']")) == 1
 }
 
 // The top left corner of each square that has this color.

@@ -16,6 +16,17 @@ test "each queen thanks the other for what she was sent, and the loser makes her
   expect hers[1].starts_with("I was desolate to hear that you have no room for the giraffe.")
 }
 
+// Most of the parrot's positions are out of the sun or in the wall, but the nearest misses are
+// noisy.
+test "a letter mentions the latest three gifts, and the loser blames her nearest miss" {
+  tab = open_after(samples.eve_of_victory() + [:send(:parrot)])
+  (yours, hers) = (tab.texts(css(".letter.you p")), tab.texts(css(".letter.rival p")))
+  expect ["giraffe", "organ", "crocodile", "peacock"].map(gift => yours[0].contains(gift))
+    == [false, true, true, true]
+  expect yours[1].starts_with("I was desolate to hear that you have no room for the parrot.")
+  expect hers[1].starts_with("As for the parrot, there has been an unpleasantness about the noise.")
+}
+
 test "a truce ends in letters too" {
   tab = open_after(samples.whole_catalog())
   expect heading(tab) == "An uneasy truce"

@@ -16,6 +16,7 @@ test "sending a gift that she can't place wins, and the page shows why" {
   expect heading(tab) == "Triumph!" and tab.is_visible("She has no place for the parrot.")
   expect tab.texts(css(".reason b")).sum(count => count.to_int() else 0) == 252
   expect tab.texts(css(".reason.wall")) == ["70 would be in the wall"]
+  expect tab.count(css(".fits, .fits-if-turned")) == 0
 
   tab.click(css(".reason.noise"))
   expect tab.name_of(css("#floor-rival .held")) == "Holding: Parrot at column 5, row 1"
@@ -23,6 +24,8 @@ test "sending a gift that she can't place wins, and the page shows why" {
   tab.type("Attempt", "252")
   expect held(tab) == "Holding: Parrot at column 9, row 7, turned 270°"
   expect status(tab) == "The parrot would be in the wall."
+  tab.click("Try each in turn")
+  expect tab.is_visible("1 of 252")
 }
 
 // The giraffe needs a block of 2 × 4, of which there are 8 × 4 one way and 6 × 6 the other. So 136
