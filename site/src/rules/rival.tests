@@ -1,3 +1,4 @@
+import ./plans { Plan }
 import ./samples { after, put }
 
 const giraffe = put(:giraffe, 3, 3)
@@ -48,4 +49,30 @@ fn count_traps(take exchange: Exchange, rival: Rival) -> Int {
         and catalog.any(other => other != gift and not crowded.has_room_for(other))
     )
   )
+}
+
+// The proofs cover only calls that return, and a saved match may hold any seed.
+test "every rival plays a match to its end in every palace, whatever the seed" {
+  set_time_limit(120s)
+  (rival, plan) = (each(Rival.all), each(Plan.all))
+  seed = [Int.min_value(), -1, Int.max_value()][Int(plan)]
+  var exchange = Exchange(plan)
+  while not exchange.phase.is_over() {
+    expect exchange.play(rival.next_move(exchange, seed) else your_first_option(exchange))
+  }
+
+  expect exchange.hers.displays.size > 0 and rival.next_move(exchange, seed) is none
+}
+
+fn your_first_option(exchange: Exchange) -> Move {
+  match exchange.phase {
+    :placing(gift) => :place(exchange.yours.places_for(gift)[0])
+    else => :send(exchange.catalog()[0])
+  }
+}
+
+test "every rival can place the last gift, when there's nothing left to plan for" {
+  var exchange = after(samples.whole_catalog()[..39])
+  expect each(Rival.all).next_move(exchange, 1) is some(move) and exchange.play(move)
+  expect exchange.phase == :truce
 }
