@@ -46,6 +46,14 @@ pub fn most_troublesome(exchange: Exchange) -> Gift? {
     }
   }
 
+  claim if result is some(chosen) {
+    every other: Gift {
+      exchange.sent.has(other)
+        or exchange.yours.places_for(chosen).size < exchange.yours.places_for(other).size
+        or exchange.hers.places_for(chosen).size <= exchange.hers.places_for(other).size
+    }
+  }
+
   exchange.catalog()
     .min_by(gift => (exchange.yours.places_for(gift).size, exchange.hers.places_for(gift).size))
 }
