@@ -35,24 +35,45 @@ It's written in Stet, whose pages are experimental. It has been tried only in Ch
 
 Where the brief was silent, the rival sends first, gifts turn but don't flip, and you may place your present again until you've sent one back. If all twenty gifts find a place, it's a truce. The rivals differ only in how well they arrange their own palaces.
 
+A saved match is a list of moves, and any that's unlawful is passed over. **Place again** drops your last placement, along with whatever was passed over after it.
+
 ## What's proved
 
-[etiquette.stet](site/src/rules/etiquette.stet) says what an acceptable palace is. These hold in every match, for calls that return.
+[etiquette.stet](site/src/rules/etiquette.stet) says what an acceptable palace is, and [protocol.stet](site/src/rules/protocol.stet) says which moves are lawful and what they do. These hold in every match, for calls that return.
 
+**Palaces**
 - Both palaces are always acceptable, and the present in hand is refused a place exactly when it would make its palace unacceptable.
+- A gift's places are exactly its acceptable positions and rotations, each listed once.
 - The search for paths finds exactly the squares that a guest could walk to.
 - The objection that the rules give to a placement is true of it.
-- A gift's places are exactly its acceptable positions and rotations, each listed once.
+- A rotation turns a shape clockwise, and never stretches or flips it. A step crosses one side of a square. Every gift covers the square that it's held by, so no position off the grid could do.
+
+**Matches**
+- A move is accepted exactly when it's lawful, and does just what protocol.stet says. None shifts or removes a gift that's on display. There's a lawful move exactly as long as the match isn't over.
 - No gift is sent twice. Every gift that has been sent is on display, apart from the one in hand, and nothing else is.
-- A queen has lost exactly when her present fails on every square, in every rotation. There's a truce only if the catalog is empty, and no move is accepted once the match is over.
-- On her turn, the rival always proposes a move that's allowed. No gift left in the catalog has fewer places in your palace than the one that she sends.
+- The queen who is named as a gift's recipient is the one who holds or displays it. A gift that hasn't been sent has none.
+- A queen has lost exactly when her present fails on every square, in every rotation. There's a truce only if the catalog is empty.
+- The reasons for a defeat account for each of the 252 positions and rotations exactly once, under a reason that's true of it. No reason is empty or repeated.
+- On her turn, the rival always proposes a lawful move. No gift left in the catalog has fewer places in your palace than the one that she sends, or as few in yours and fewer in hers.
+
+**The list of moves**
+- Replaying any list makes its lawful moves, in order, and no others.
+- Your move is added exactly when it's your turn and the move is lawful.
+- Your placement can be taken back exactly when you're choosing a gift. That puts the present back in your hands and changes nothing else in the match, whatever unlawful moves the list has.
 
 ## What's only tested
 
-- What the proofs take as given: the gifts' shapes, how they turn, how steps are counted, and the floor plans.
-- What the page shows, including the wording of objections, the counts and dots, the carpet, the tally of reasons for a defeat, and the letters.
-- The mouse, touch and keys, taking a placement back, saving, playing in two tabs, and fitting a phone.
+The proofs stop at the edge of site/src/rules, and wouldn't notice a different catalog or floor plan.
+
+- What the proofs take as given: each gift's shape, top row, demands and habits, how far a habit reaches and whom it offends, the floor plans and their walls, and where a turned shape lands on the floor.
+- That the rules return an answer, without a panic. Every rival plays a whole match in every palace.
+- That the page asks the rules the right question, and shows their answer. That includes the wording of objections and reasons, the counts and dots, the carpet, the slider through a defeat, and the letters.
+- Which reason is given for a placement that has several faults, and the order of the reasons.
+- The mouse, touch, keys and buttons, keeping the match and your victories in the browser, playing in two tabs, and fitting a phone.
+- That a new match opens with the most troublesome gift.
 - That the better rivals place their gifts better, which is checked in two positions.
+
+No rule of the game is left to a check at run time. Saved text is checked as it's read, and if it can't be read, a new match begins.
 
 ## The code
 
