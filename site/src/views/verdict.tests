@@ -74,6 +74,14 @@ test "once the footmen have been, the next match's present still waits inside th
   expect held(tab) == "Holding: Giraffe at column 5, row 5"
 }
 
+test "a present that you take from the footmen can't be pushed off the grid" {
+  set_time_limit(120s)
+  tab = open_after(samples.defeat())
+  wait(2s)
+  steps.point_at_square(tab, "Your palace", 0, 0)
+  expect held(tab) == "Holding: Giraffe at column 2, row 2"
+}
+
 test "a double click that sends the winning gift doesn't go on to hide the verdict" {
   set_time_limit(120s)
   tab = open_after(samples.eve_of_victory())
