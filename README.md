@@ -39,7 +39,7 @@ A saved match is a list of moves, and any that's unlawful is passed over. **Plac
 
 ## What's proved
 
-[etiquette.stet](site/src/rules/etiquette.stet) says what an acceptable palace is, and [protocol.stet](site/src/rules/protocol.stet) says which moves are lawful and what they do. These hold in every match, for calls that return.
+[etiquette.stet](site/src/rules/etiquette.stet) says what an acceptable palace is, and [protocol.stet](site/src/rules/protocol.stet) says which moves are lawful and what they do. These hold in every match.
 
 **Palaces**
 - Both palaces are always acceptable, and the present in hand is refused a place exactly when it would make its palace unacceptable.
@@ -61,12 +61,15 @@ A saved match is a list of moves, and any that's unlawful is passed over. **Plac
 - Your move is added exactly when it's your turn and the move is lawful.
 - Your placement can be taken back exactly when you're choosing a gift. That puts the present back in your hands and changes nothing else in the match, whatever unlawful moves the list has.
 
+**Answers**
+- The rules always finish, without a panic, when they judge a placement, list a gift's places, begin or replay a match, add or take back your move, choose the rival's move, or give the reasons for a defeat. That doesn't say how soon.
+
 ## What's only tested
 
 The proofs stop at the edge of site/src/rules, and wouldn't notice a different catalog or floor plan.
 
 - What the proofs take as given: each gift's shape, top row, demands and habits, how far a habit reaches and whom it offends, the floor plans and their walls, and where a turned shape lands on the floor.
-- That the rules return an answer, without a panic. Every rival plays a whole match in every palace.
+- That the rest of the page never panics, which includes the carpet, the letters and the pictures.
 - That the page asks the rules the right question, and shows their answer. That includes the wording of objections and reasons, the counts and dots, the carpet, the slider through a defeat, and the letters.
 - Which reason is given for a placement that has several faults, and the order of the reasons.
 - The mouse, touch, keys and buttons, keeping the match and your victories in the browser, playing in two tabs, and fitting a phone.

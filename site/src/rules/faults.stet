@@ -43,6 +43,9 @@ pub fn fault_of(objection: Objection) -> Fault {
 pub data Finding { key fault: Fault, attempts: List<Placement> }
 
 pub fn findings(palace: Palace, gift: Gift) -> List<Finding> {
+  claim never panics
+  claim terminates
+
   // Each position and rotation that fails is listed once, and nothing else is.
   claim every attempt: Placement {
     has_failed = attempt.gift == gift and not palace.would_accept(attempt)

@@ -23,6 +23,8 @@ pub spec fn Palace.has_no_place_for(self, gift: Gift) -> Bool {
 }
 
 pub fn Palace.objection_to(self, new: Placement) -> Objection? {
+  claim never panics
+  claim terminates
   claim (result is none) == @would_accept(new)
   claim if result is some(objection) { objections.is_true(objection, @plan, @displays, new) }
 
@@ -31,6 +33,8 @@ pub fn Palace.objection_to(self, new: Placement) -> Objection? {
 
 // The palace with one more gift on display, or none if that gift can't go there.
 pub fn Palace.showing(self, new: Placement) -> Palace? {
+  claim never panics
+  claim terminates
   claim (result is not none) == @would_accept(new)
   claim if result is some(after) { after.plan == @plan and after.displays == @displays + [new] }
 
@@ -40,6 +44,8 @@ pub fn Palace.showing(self, new: Placement) -> Palace? {
 
 // A place is a position and a rotation, so two places may cover the same squares.
 pub fn Palace.places_for(self, gift: Gift) -> List<Placement> {
+  claim never panics
+  claim terminates
   claim every new: Placement { result.has(new) == (new.gift == gift and @would_accept(new)) }
   claim result.all_distinct(new => new)
 

@@ -38,6 +38,7 @@ pub fn reachable(plan: Plan, displays: [Placement]) -> SquareSet {
   }
 
   while pending.pop() is some(here) {
+    decreases (count_outside(reached, grid.all_squares()), pending.size)
     invariant if is_bare_floor(plan, displays, door) { reached.has(door) }
     invariant every square in pending { reached.has(square) }
     invariant every square: Square {
@@ -60,7 +61,17 @@ pub fn reachable(plan: Plan, displays: [Placement]) -> SquareSet {
 
     found = here.neighbors()
       .filter(next => plan.is_floor(next) and not covered.has(next) and not reached.has(next))
+    spec before = reached
     reached.add_all(found)
+    proof fewer_are_outside(before, reached, grid.all_squares())
+    prove if not found.is_empty() {
+      reached.has(found[0]) and not before.has(found[0]) and grid.all_squares().has(found[0])
+    }
+
+    prove if not found.is_empty() {
+      count_outside(reached, grid.all_squares()) < count_outside(before, grid.all_squares())
+    }
+
     pending.extend(found)
   }
 

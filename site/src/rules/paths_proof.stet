@@ -67,3 +67,21 @@ proof fn walks_are_followed(plan: Plan, displays: [Placement], reached: SquareSe
     }
   }
 }
+
+spec fn count_outside(area: SquareSet, squares: [Square]) -> Int {
+  squares.count(square => not area.has(square))
+}
+
+// The search ends, because each square that it finds leaves one fewer to find.
+proof fn fewer_are_outside(before: SquareSet, after: SquareSet, squares: [Square]) {
+  require every square: Square {
+    if before.has(square) { after.has(square) }
+  }
+
+  claim count_outside(after, squares) <= count_outside(before, squares)
+  claim if (any square in squares { after.has(square) and not before.has(square) }) {
+    count_outside(after, squares) < count_outside(before, squares)
+  }
+
+  if squares.size > 0 { fewer_are_outside(before, after, squares[1..]) }
+}

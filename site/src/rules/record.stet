@@ -11,12 +11,17 @@ pub Record is Json
 
 // A new match begins with her first present already at your door.
 pub fn Record.new(plan: Plan, rival: Rival, seed: Int) -> Record {
+  claim never panics
+  claim terminates
+
   opening = most_troublesome(Exchange(plan)) else panic("the catalog starts full")
   Record { plan, rival, seed, moves: [:send(opening)] }
 }
 
 // A move that breaks the rules is passed over.
 pub fn Record.replay(self) -> Exchange {
+  claim never panics
+  claim terminates
   claim result.situation() == protocol.outcome(@plan, @moves)
 
   // However the record was tampered with, it's played in its own palace, and nothing is made up.
@@ -33,6 +38,9 @@ pub fn Record.replay(self) -> Exchange {
 
 // The match with your move added, or none if it isn't your turn or the rules don't allow it.
 pub fn Record.with_your_move(self, move: Move) -> Record? {
+  claim never panics
+  claim terminates
+
   spec now = protocol.outcome(@plan, @moves)
   claim (result is not none) == (now.turn == :you and now.allows(move))
   claim if result is some(later) {
@@ -52,6 +60,9 @@ pub fn Record.with_your_move(self, move: Move) -> Record? {
 // have since sent one back. The moves that were passed over after it go too, since one of them
 // might be lawful once the present is back in your hands.
 pub fn Record.taken_back(self) -> Record? {
+  claim never panics
+  claim terminates
+
   spec now = protocol.outcome(@plan, @moves)
   claim (result is not none) == (now.turn == :you and now.phase == :choosing)
   claim if result is some(earlier) {

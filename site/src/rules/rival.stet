@@ -14,6 +14,8 @@ pub Rival is Json
 // Her move in this position, or none if it isn't her turn. The seed decides between equal places.
 pub fn Rival.next_move(self, exchange: Exchange, seed: Int) -> Move? {
   // She never stalls, and never proposes a move that would be refused.
+  claim never panics
+  claim terminates
   claim (result is not none) == (exchange.turn == :rival and not exchange.phase.is_over())
   claim if result is some(move) { exchange.situation().allows(move) }
   claim if result is some(:send(gift)) {
@@ -71,6 +73,7 @@ const worry_in_defeat = 1_000_000
 fn Rival.choose_place(self, exchange: Exchange, gift: Gift, seed: Int) -> Placement? {
   claim if result is some(new) { new.gift == gift and exchange.hers.would_accept(new) }
   claim if result is none { exchange.hers.has_no_place_for(gift) }
+  claim never panics
 
   var places = exchange.hers.places_for(gift), rng = random.stream(seed, exchange.sent.size)
   rng.shuffle(edit places)
@@ -79,32 +82,49 @@ fn Rival.choose_place(self, exchange: Exchange, gift: Gift, seed: Int) -> Placem
   // She needn't keep room for the gift that she's about to send.
   outgoing = most_troublesome(exchange)
   now = Outlook(exchange.hers, exchange.catalog().filter(other => other != outgoing))
+  prove every place in places { place.gift == gift and now.palace.would_accept(place) }
   ranked = places.map(place => (place, now.worry_after(place))).sorted_by(((_, worry)) => worry)
   var best = ranked.map(((place, _)) => place)
+  prove every place in best { places.has(place) }
   if self != :merciless { return best.first() }
   best.truncate(places_considered)
+  prove every place in best { places.has(place) }
   best.min_by(place => now.after(place).worry_next_turn())
 }
 
 // A palace, and the places in it for each gift that might yet arrive. A new gift never opens up a
 // place, so these are the only ones that need another look after each move.
 type Outlook { palace: Palace, prospects: List<List<Placement>> }
+  claim every places in @prospects {
+    every place in places { @palace.would_accept(place) }
+  }
 
 fn Outlook.new(palace: Palace, gifts: [Gift]) -> Outlook {
+  claim identical(result.palace, palace)
+
   Outlook { palace, prospects: gifts.map(gift => palace.places_for(gift)) }
 }
 
 fn Outlook.palace_after(self, new: Placement) -> Palace {
+  proved require @palace.would_accept(new)
+  claim never panics
+
   @palace.showing(new) else panic("she considers only acceptable places")
 }
 
 fn Outlook.after(self, new: Placement) -> Outlook {
+  proved require @palace.would_accept(new)
+  claim never panics
+
   palace = @palace_after(new)
   prospects = @prospects.map(places => places.filter(place => palace.objection_to(place) is none))
   Outlook { palace, prospects }
 }
 
 fn Outlook.worry_after(self, new: Placement) -> Int {
+  proved require @palace.would_accept(new)
+  claim never panics
+
   palace = @palace_after(new)
   @prospects.sum(places => if places.has(new) { 0 } else { worry_about(palace, places) })
 }
@@ -122,9 +142,16 @@ fn worry_about(palace: Palace, places: [Placement]) -> Int {
 
 // Her worry once you've sent the worst that you can, and she has made the best of it.
 fn Outlook.worry_next_turn(self) -> Int {
+  claim never panics
+
   var threats = @prospects.sorted_by(places => places.size)
   threats.truncate(replies_considered)
-  outcomes =
-    threats.map(places => places.map(place => @worry_after(place)).min() else worry_in_defeat)
-  outcomes.max() else 0
+  threats.map(places => @least_worry_among(places)).max() else 0
+}
+
+fn Outlook.least_worry_among(self, places: [Placement]) -> Int {
+  proved require every place in places { @palace.would_accept(place) }
+  claim never panics
+
+  places.map(place => @worry_after(place)).min() else worry_in_defeat
 }
