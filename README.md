@@ -57,6 +57,7 @@ A saved match is a list of moves, and any that's unlawful is passed over. **Plac
 - On her turn, the rival always proposes a lawful move. No gift left in the catalog has fewer places in your palace than the one that she sends, or as few in yours and fewer in hers.
 
 **The list of moves**
+- A new match has the rival and the floor plan that it's given, and one move, in which she sends a gift that has the fewest places in an empty palace.
 - Replaying any list makes its lawful moves, in order, and no others.
 - Your move is added exactly when it's your turn and the move is lawful.
 - Your placement can be taken back exactly when you're choosing a gift. That puts the present back in your hands and changes nothing else in the match, whatever unlawful moves the list has.
@@ -73,7 +74,6 @@ The proofs stop at the edge of site/src/rules, and wouldn't notice a different c
 - That the page asks the rules the right question, and shows their answer. That includes the wording of objections and reasons, the counts and dots, the carpet, the slider through a defeat, and the letters.
 - Which reason is given for a placement that has several faults, and the order of the reasons.
 - The mouse, touch, keys and buttons, keeping the match and your victories in the browser, playing in two tabs, and fitting a phone.
-- That a new match opens with the most troublesome gift.
 - That the better rivals place their gifts better, which is checked in two positions.
 
 No rule of the game is left to a check at run time. Saved text is checked as it's read, and if it can't be read, a new match begins.

@@ -2,6 +2,8 @@
 import json { Json }
 
 import ./exchange { Exchange, Move }
+import ./gifts { Gift }
+import ./palace { Palace }
 import ./plans { Plan }
 import ./protocol { Situation }
 import ./rival { Rival, most_troublesome }
@@ -13,6 +15,10 @@ pub Record is Json
 pub fn Record.new(plan: Plan, rival: Rival, seed: Int) -> Record {
   claim never panics
   claim terminates
+  claim result == Record { plan, rival, seed, moves: result.moves }
+  claim result.moves is [:send(first)] and every other: Gift {
+    Palace(plan).places_for(first).size <= Palace(plan).places_for(other).size
+  }
 
   opening = most_troublesome(Exchange(plan)) else panic("the catalog starts full")
   Record { plan, rival, seed, moves: [:send(opening)] }
