@@ -14,7 +14,7 @@ It's written in Stet, whose pages are experimental. It has been tried only in Ch
 ## The rules
 
 - A gift stands on the floor, on no other gift, beside a square that guests can walk to from the door. No step is diagonal.
-- It may also demand a wall behind it, the dome above it, sunlight, warmth, coolness, quiet, or safety from hungry gifts. **How to play** defines each one.
+- It may also demand a wall behind it, the dome above it, sunlight, warmth, coolness, quiet, or safety from hungry gifts. **How to play** defines each one, and lists the gifts that make it.
 - A placement has to respect the demands of every gift that's already on display.
 - Each gift in the catalog is sent once at most, and none can be refused.
 - A queen loses only when every position and rotation of her new present fails.

@@ -2,7 +2,9 @@
 import widgets/dialog { Dialog }
 import widgets/shortcuts
 
+import ../rules/gifts { Demand, Gift, Habit }
 import ../state/keys
+import ../words/names
 import ./traits { DemandEmblem, HabitEmblem, PathEmblem }
 
 pub view Guide(on.close) {
@@ -38,24 +40,49 @@ view Demands() {
       "Guests must be able to walk from the door to a side of every gift. No step is diagonal. You may cover the carpet if it can go another way."
     </dd>
     <dt><DemandEmblem demand={:wall}/>"A wall"</dt>
-    <dd>"All of its brick edge must be against a wall. Windows and the hearth count."</dd>
+    <dd>
+      "All of its brick edge must be against a wall. Windows and the hearth count."
+      <NeededBy demand={:wall}/>
+    </dd>
     <dt><DemandEmblem demand={:headroom}/>"The dome"</dt>
-    <dd>"The giraffe’s head, or the top of the chandelier’s chain, must be on a blue square."</dd>
+    <dd>
+      "The giraffe’s head, or the top of the chandelier’s chain, must be on a blue square."
+      <NeededBy demand={:headroom}/>
+    </dd>
     <dt><DemandEmblem demand={:window}/>"Sunlight"</dt>
-    <dd>"Some part of it must be on a yellow square, by a window."</dd>
+    <dd>"Some part of it must be on a yellow square, by a window." <NeededBy demand={:window}/></dd>
     <dt><DemandEmblem demand={:warmth}/>"Warmth"</dt>
-    <dd>"Some part of it must be on an orange square, by the hearth."</dd>
+    <dd>
+      "Some part of it must be on an orange square, by the hearth." <NeededBy demand={:warmth}/>
+    </dd>
     <dt><DemandEmblem demand={:cool}/>"Coolness"</dt>
-    <dd>"No part of it may be on a yellow or an orange square."</dd>
+    <dd>"No part of it may be on a yellow or an orange square." <NeededBy demand={:cool}/></dd>
     <dt><DemandEmblem demand={:quiet}/>"Quiet"</dt>
     <dd>
       "No "
       <HabitEmblem habit={:noisy}/>
       " noisy gift may be within two steps of it. Sound goes over other gifts."
+      <NeededBy demand={:quiet}/>
+      <Culprits habit={:noisy}/>
     </dd>
     <dt><DemandEmblem demand={:safety}/>"Safety"</dt>
     <dd>
       "It’s food, so no " <HabitEmblem habit={:hungry}/> " hungry gift may share a side with it."
+      <NeededBy demand={:safety}/>
+      <Culprits habit={:hungry}/>
     </dd>
   </dl>
+}
+
+// Once a gift has been sent, these lists are how someone without a pointer finds out about it.
+view NeededBy(demand: Demand) {
+  <small id="needs-{demand.name}">
+    "Needed by: {Gift.all.filter(gift => gift.demands.has(demand)).map(names.noun).join(", ")}"
+  </small>
+}
+
+view Culprits(habit: Habit) {
+  culprits = Gift.all.filter(gift => gift.habits.has(habit)).map(names.noun).join(", ")
+
+  <small id="is-{habit.name}">"{names.capitalized(habit.name)}: {culprits}"</small>
 }
