@@ -6,6 +6,8 @@ import ../steps { heading, held, open_after, place_giraffe, press_keys }
 
 with test_tabs
 
+const warning = "This ends the match that you’re playing."
+
 test "nothing can be sent until the present is placed, and then only what hasn't been sent" {
   tab = open_tab("/")
   expect tab.is_disabled("Organ")
@@ -102,6 +104,17 @@ test "a rival who missed the start of a new match makes no move in it" {
   wait(5s)
   expect stored_match(tab) == newer
   expect heading(tab) == "She has sent you a giraffe"
+}
+
+test "a tab that still shows an old defeat warns before it ends another tab's match" {
+  tab = open_after(samples.defeat())
+  newer = Record { plan: :summer, rival: :shrewd, seed: 2, moves: samples.eve_of_victory() }
+  tab.store(:local, "match", json.encode(newer), is_heard: false)
+  for target in ["Play again", "Begin"] { tab.click(target) }
+  expect stored_match(tab) == newer and tab.is_visible(warning)
+
+  tab.click("Begin")
+  expect heading(tab) == "She has sent you a giraffe" and tab.count(css("dialog")) == 0
 }
 
 // Each of the three would put the cannon somewhere different.
