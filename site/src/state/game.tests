@@ -117,6 +117,25 @@ test "a tab that still shows an old defeat warns before it ends another tab's ma
   expect heading(tab) == "She has sent you a giraffe" and tab.count(css("dialog")) == 0
 }
 
+// The stages are placing, choosing, her placing, her choosing and your defeat.
+test "whatever is pressed in a tab that's out of date, a match is lost only after a warning" {
+  set_time_limit(120s)
+  tab = open_after(samples.defeat()[..each(1, 2, 3, 4, 5)])
+  newer = Record { plan: :summer, rival: :shrewd, seed: 2, moves: samples.eve_of_victory() }
+  if tab.is_visible("Place it here") { tab.press("up") }
+  if tab.is_visible("Send it") { tab.click("Cake") }
+  buttons = tab.texts(css("button:enabled")).filter(label => not label.is_empty())
+  button = buttons.get(each(0..7)) else return
+  expect buttons.size <= 7
+
+  tab.store(:local, "match", json.encode(newer), is_heard: false)
+  tab.click(css("button", text: button))
+  was_warned = tab.is_visible(warning)
+  if tab.is_visible("Begin") { tab.click("Begin") }
+  wait(3s)
+  expect (stored_match(tab) != newer) == was_warned
+}
+
 // Each of the three would put the cannon somewhere different.
 test "it's the rival whom you chose who places her present" {
   set_time_limit(120s)
