@@ -37,6 +37,8 @@ Where the brief was silent, the rival sends first, gifts turn but don't flip, an
 
 A saved match is a list of moves, and any that's unlawful is passed over. **Place again** drops your last placement, along with whatever was passed over after it.
 
+All your tabs share one match. One that has missed some moves catches up in place of making its own, and **Begin** ends a match that's under way only once its warning has been shown.
+
 ## What's proved
 
 [etiquette.stet](site/src/rules/etiquette.stet) says what an acceptable palace is, and [protocol.stet](site/src/rules/protocol.stet) says which moves are lawful and what they do. These hold in every match.

@@ -100,6 +100,11 @@ pub fn Exchange.palace_of(self, queen: Queen) -> read Palace {
   if queen == :you { @yours } else { @hers }
 }
 
+// Whether you have something to lose by starting again.
+pub fn Exchange.is_under_way(self) -> Bool {
+  not @yours.displays.is_empty() and not @phase.is_over()
+}
+
 // The gifts that can still be sent.
 pub fn Exchange.catalog(self) -> List<Gift> {
   claim every gift: Gift { result.has(gift) != @sent.has(gift) }

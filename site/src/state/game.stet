@@ -15,7 +15,12 @@ pub live exchange = @record.replay()
 
 fn new_seed() -> Int { Random.below(1_000_000) }
 
-pub fn begin(plan: Plan, rival: Rival) { @saved.set(Record(plan, rival, new_seed())) }
+// Returns false, and catches up, if that would end a match that this tab didn't know was under way.
+pub fn begin(plan: Plan, rival: Rival) -> Bool {
+  (fresh, was_warned) = (Record(plan, rival, new_seed()), @is_under_way)
+  @saved.change(it => if was_warned or not it.replay().is_under_way() { it = copy fresh })
+  @record == fresh
+}
 
 // Makes a move for you, if it's your turn and the rules allow it.
 pub fn play(move: Move) {
@@ -23,7 +28,7 @@ pub fn play(move: Move) {
 }
 
 pub live is_over = @exchange.phase.is_over()
-pub live is_under_way = not @exchange.yours.displays.is_empty() and not @is_over
+pub live is_under_way = @exchange.is_under_way()
 pub live is_your_choice = @exchange.turn == :you and @exchange.phase == :choosing
 
 // This changes whenever a present is sent, or another match begins.

@@ -168,6 +168,18 @@ test "the match goes on when the browser won't save it" {
   expect heading(tab) == "She has sent you a chandelier"
 }
 
+test "a new match begins when the last is unreadable, or the browser won't save it" {
+  tab = open_after(samples.defeat())
+  if each(true, false) {
+    tab.store(:local, "match", "not a match", is_heard: false)
+  } else {
+    tab.set_storage_full(true)
+  }
+
+  for target in ["Play again", "The Folly", "Begin"] { tab.click(target) }
+  expect heading(tab) == "She has sent you a tapestry" and tab.count(css("dialog")) == 0
+}
+
 test "the gift that you last sent isn't still chosen on your next turn" {
   tab = open_tab("/")
   place_giraffe(tab)

@@ -15,12 +15,7 @@ pub view Invitation(on.close) {
   var plan = game.record.plan
 
   <Dialog class="invitation" aria-label="A new match" on.close={on.close()}>
-    <form
-      on.submit={
-        game.begin(@plan, @rival)
-        on.close()
-      }
-    >
+    <form on.submit={if game.begin(@plan, @rival) { on.close() }}>
       <h2>"A new match"</h2>
       <div class="options" role="radiogroup" aria-label="Rival">
         for option in Rival.all { <RivalOption rival={option} chosen={edit @rival}/> }
@@ -31,7 +26,9 @@ pub view Invitation(on.close) {
         }
       </div>
       <footer>
-        if game.is_under_way { <small>"This ends the match that you’re playing."</small> }
+        if game.is_under_way {
+          <small role="alert">"This ends the match that you’re playing."</small>
+        }
         <button type="button" on.click={on.close()}>"Cancel"</button>
         <button class="primary">"Begin"</button>
       </footer>
