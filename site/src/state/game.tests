@@ -120,20 +120,23 @@ test "a tab that still shows an old defeat warns before it ends another tab's ma
 // The stages are placing, choosing, her placing, her choosing and your defeat.
 test "whatever is pressed in a tab that's out of date, a match is lost only after a warning" {
   set_time_limit(120s)
-  tab = open_after(samples.defeat()[..each(1, 2, 3, 4, 5)])
+  moves = samples.defeat()[..each(1, 2, 3, 4, 5)]
   newer = Record { plan: :summer, rival: :shrewd, seed: 2, moves: samples.eve_of_victory() }
-  if tab.is_visible("Place it here") { tab.press("up") }
-  if tab.is_visible("Send it") { tab.click("Cake") }
-  buttons = tab.texts(css("button:enabled")).filter(label => not label.is_empty())
-  button = buttons.get(each(0..7)) else return
-  expect buttons.size <= 7
+  tab = open_after(moves)
+  older = stored_match(tab)
+  for button in tab.texts(css("button")).filter(label => not label.is_empty()) {
+    tab.store(:local, "match", json.encode(older))
+    tab.reload()
+    if tab.is_visible("Place it here") { tab.press("up") }
+    if tab.is_visible("Send it") { tab.click("Cake") }
 
-  tab.store(:local, "match", json.encode(newer), is_heard: false)
-  tab.click(css("button", text: button))
-  was_warned = tab.is_visible(warning)
-  if tab.is_visible("Begin") { tab.click("Begin") }
-  wait(3s)
-  expect (stored_match(tab) != newer) == was_warned
+    tab.store(:local, "match", json.encode(newer), is_heard: false)
+    tab.click(css("button", text: button))
+    was_warned = tab.is_visible(warning)
+    if tab.is_visible("Begin") { tab.click("Begin") }
+    wait(2s)
+    expect (stored_match(tab) != newer) == was_warned
+  }
 }
 
 // Each of the three would put the cannon somewhere different.
