@@ -48,6 +48,15 @@ test "on a phone, the palace and the desk are both in view, and nothing is too w
   expect not tab.overflows_horizontally(css("html"))
 }
 
+test "in half of a laptop's screen, the desk doesn't hide the door, where the present waits" {
+  set_time_limit(120s)
+  tab = open_tab("/")
+  tab.resize(640, 700)
+  tab.reload()
+  wait(2s)
+  expect not tab.bounding_box(css(".held")).overlaps(tab.bounding_box(css(".desk")))
+}
+
 test "a whole match can be played by following the dots" {
   set_time_limit(300s)
   tab = open_tab("/")
