@@ -75,7 +75,7 @@ The proofs stop at the edge of site/src/rules, and wouldn't notice a different c
 - That the rest of the page never panics, which includes the carpet, the letters and the pictures.
 - That the page asks the rules the right question, and shows their answer. That includes the wording of objections and reasons, the counts and dots, the carpet, the slider through a defeat, and the letters.
 - Which reason is given for a placement that has several faults, and the order of the reasons.
-- The mouse, touch, keys and buttons, keeping the match and your victories in the browser, playing in two tabs, and fitting a phone.
+- The mouse, touch, keys and buttons, keeping the match and your victories in the browser, playing in two tabs, and fitting a dozen windows, from a small phone's to a laptop's.
 - That the better rivals place their gifts better, which is checked in two positions.
 
 No rule of the game is left to a check at run time. Saved text is checked as it's read, and if it can't be read, a new match begins.

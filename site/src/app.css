@@ -23,8 +23,27 @@ main {
 
 /* On a narrow screen the parts are stacked, and the desk stays at the bottom of the window. */
 @media (width < 62rem) {
-  .court { padding: 0.6rem 0.7rem }
+  .court { padding: 0.6rem 0.7rem; --room-above: 0.5rem; --room-below: 0.5rem }
   main { display: flex; flex-wrap: wrap }
-  main > :global(*) { flex: 1 1 100%; min-width: 0; scroll-margin: 0.5rem 0 16rem }
+  main > :global(*) { flex: 1 1 100%; min-width: 0 }
   main > :global(.realm) { flex-basis: 19rem }
+  main :global(:is(.catalog, .entry)) { scroll-margin-block: 0.5rem var(--room-below) }
+
+  /* A floor is 1.26 times as wide as it's high, and shrinks until the desk can't cover it. */
+  main :global(.floor) {
+    max-width: calc((100svh - var(--room-above) - var(--room-below)) * 1.26);
+    margin-inline: auto;
+    scroll-margin-block: var(--room-above) var(--room-below);
+  }
+}
+
+@media (width < 62rem) and (height > 34rem) { .court { --room-below: 18rem } }
+
+/* Where there's room, a queen is seen above her floor. */
+@media (width < 62rem) and (height > 42rem) { .court { --room-above: 5.2rem } }
+
+/* On a phone that's held sideways, the desk stays at the side. */
+@media (width < 62rem) and (height <= 34rem) and (orientation: landscape) {
+  main { grid-template-columns: minmax(0, 1fr) 20rem; grid-template-areas: "yours desk" "hers desk" "below desk" }
+  main:not(:has(:global(.final))) { display: grid }
 }

@@ -18,7 +18,7 @@ type Popup = guide | invitation
 live scene_of_action: Text = if game.is_your_choice {
   "catalog"
 } else {
-  "realm-{game.exchange.turn.name}"
+  "floor-{game.exchange.turn.name}"
 }
 
 // A narrow screen can't show everything at once, so it scrolls to where the next thing happens.

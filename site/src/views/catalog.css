@@ -63,3 +63,8 @@ header label { width: auto; margin-left: auto; color: var(--paper); font-size: 0
   .entry { padding-top: 1.5rem }
   .entry :global(.gift-picture) { width: 3.4rem; height: 3.4rem; justify-self: start }
 }
+
+/* The desk takes half the width of a phone that's held sideways. */
+@media (width < 62rem) and (height <= 34rem) and (orientation: landscape) {
+  .entries { grid-template-columns: repeat(auto-fill, minmax(5.5rem, 1fr)) }
+}

@@ -53,7 +53,12 @@ view Entry(gift: Gift) {
       aria-description={demands.summary(gift)}
       checked={choice.gift == gift}
       disabled={@recipient is not none or not game.is_your_choice}
-      on.change={choice.pick(gift)}
+      on.change={
+        choice.pick(gift)
+
+        // The browser would leave the card under the desk.
+        Window.scroll_into_view("entry-{gift.name}")
+      }
     />
     <GiftPicture gift={gift}/>
     <span class="caption">{names.title(gift)}</span>

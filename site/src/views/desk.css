@@ -36,3 +36,7 @@ footer { display: grid; grid-auto-flow: column; grid-auto-columns: 1fr; gap: 0.5
 @media (width < 62rem) and (height > 34rem) {
   .desk:not(.final) { position: sticky; z-index: 2; bottom: 0.3rem }
 }
+
+@media (width < 62rem) and (height <= 34rem) and (orientation: landscape) {
+  .desk:not(.final) { position: sticky; top: 0.5rem; align-self: start }
+}

@@ -15,7 +15,6 @@ pub view Realm(queen: Queen) {
   <section
     class="realm {queen.name}"
     class.beaten={game.is_over and game.exchange.turn == queen}
-    id="realm-{queen.name}"
   >
     <header>
       <Cameo queen={queen} rival={game.record.rival} mood={mood_of(queen)}/>
