@@ -101,4 +101,10 @@ test "the desk and the catalog show each gift's own demands and habits" {
     == ["Needs its top under the dome", "Eats any food beside it", "Needs a path from the door"]
   expect tab.count(css("#entry-organ .emblem")) == 2
   expect tab.count(css("#entry-organ .wall, #entry-organ .noisy")) == 2
+  expect tab.count(css("#entry-poet .quiet, #entry-poet .hungry")) == 2
+
+  steps.place_giraffe(tab)
+  tab.click("Parrot")
+  expect tab.texts(css(".desk li"))
+    == ["Needs a sunlit square", "Is heard two steps away", "Needs a path from the door"]
 }

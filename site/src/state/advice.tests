@@ -53,6 +53,14 @@ test "the chamberlain warns of the gifts that you'd have no place for, unless he
   expect tab.count(css(".count, .fits, .fits-if-turned")) == 0
 }
 
+test "a dismissed chamberlain doesn't give away the gift that would win" {
+  tab = open_after(samples.eve_of_victory())
+  tab.click("Parrot")
+  expect status(tab) == "She has nowhere at all to put it. How unfortunate."
+  tab.click("Chamberlain’s advice")
+  expect status(tab) == "Choose something from the catalog that she’ll find awkward."
+}
+
 // The chandelier is in her palace, so the giraffe is the only gift left that needs the dome.
 test "the chamberlain says when there's one gift that you have to get rid of" {
   moves =

@@ -22,6 +22,16 @@ test "the keys move a present, turn it and put it down, but only where it's acce
   expect tab.attribute(css(".display"), "transform") == "translate(140 140) rotate(90)"
 }
 
+test "the present is drawn where it's held and as it's turned, and in red if it can't go there" {
+  tab = open_tab("/")
+  press_keys(tab, "up up left r")
+  expect tab.attribute(css(".held"), "transform") == "translate(140 100) rotate(90)"
+  expect tab.count(css(".held.refused")) == 0
+  press_keys(tab, "down down")
+  expect tab.attribute(css(".held"), "transform") == "translate(140 180) rotate(90)"
+  expect tab.count(css(".held.refused")) == 1
+}
+
 test "the keys stop a present at the wall, and a new match sets it upright at the door" {
   tab = open_after([:send(:tapestry)])
   press_keys(tab, "r right right right right right")
@@ -89,6 +99,16 @@ test "the floor shows how far a noise carries, and which gift is making it" {
 test "the floor shows where a hungry gift could reach the cheese" {
   tab = open_after(exchanging([put(:cheese, 8, 1), put(:organ, 3, 0)]) + [:send(:poet)])
   expect tab.count(css(".in-reach")) == 4 and tab.count(css(".in-earshot")) == 0
+  for point in ["300 20", "260 60", "300 100", "340 100"] {
+    expect tab.count(css(".in-reach[transform='translate({point})']")) == 1
+  }
+}
+
+// That square is beside her harp. In your palace it would be far from the peacock.
+test "after her defeat, the marks are on her floor and are about her gifts" {
+  tab = open_after(samples.eve_of_victory() + [:send(:parrot)])
+  expect tab.count(css("#floor-rival .in-earshot[transform='translate(340 60)']")) == 1
+  expect tab.count(css("#floor-you .in-earshot")) == 0
 }
 
 test "the squares that are painted warm, domed and sunlit are the ones in the plan" {

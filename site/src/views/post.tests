@@ -14,6 +14,8 @@ test "each queen thanks the other for what she was sent, and the loser makes her
   expect yours[1].starts_with("As for the giraffe, the one spot that would do is taken up")
   expect hers[0] == "The cheese has made itself known in every room, and in parts of the town."
   expect hers[1].starts_with("I was desolate to hear that you have no room for the giraffe.")
+  expect tab.texts(css(".letter footer span:not(.seal)"))
+    == ["With all the affection that you deserve,", "Yours, in the most spacious good humor,"]
 }
 
 // Most of the parrot's positions are out of the sun or in the wall, but the nearest misses are

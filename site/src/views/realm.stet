@@ -12,10 +12,7 @@ pub view Realm(queen: Queen) {
   live on_display = @palace.displays.size.with_noun("gift", "gifts")
   live bare = survey.bare_squares(@palace).size
 
-  <section
-    class="realm {queen.name}"
-    class.beaten={game.is_over and game.exchange.turn == queen}
-  >
+  <section class="realm {queen.name}" class.beaten={game.is_over and game.exchange.turn == queen}>
     <header>
       <Cameo queen={queen} rival={game.record.rival} mood={mood_of(queen)}/>
       <div>
