@@ -29,6 +29,11 @@ test "a match that's already saved in somebody's browser can still be read" {
     + `{"place":{"gift":"giraffe","at":{"x":4,"y":3},"rotation":"quarter"}}]}`
   expect json.decode<Record>(text)
     == record_of(samples.exchanging([put(:giraffe, 4, 3, rotation: :quarter)]))
+
+  // The proofs take it as given that a square is on the grid.
+  for (good, bad) in [(`"x":4`, `"x":9`), (`"x":4`, `"x":-1`), (`"y":3`, `"y":7`)] {
+    expect json.try_decode<Record>(text.replace(good, bad)) is none
+  }
 }
 
 test "you can make your own lawful moves, and none of hers" {
