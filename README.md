@@ -2,7 +2,7 @@
 
 A game in a web page. You and a rival queen exchange awkward presents, all of which must be displayed, until one palace has no acceptable place for the latest. Then the footmen show why, and the thank-you letters go out.
 
-Each turn, move your present over your palace and click to put it down. Right-click or press R to turn it. The arrow keys and Enter work too, and so does a finger. Then choose something from the catalog, and send it back. The numbers on each gift count its places in each palace, and you can switch that advice off. **New match** offers three rivals and three floor plans. The match and your victories are kept in the browser.
+Each turn, move your present over your palace and click to put it down. Right-click or press R to turn it. The arrow keys move it too, and Enter then puts it down. A finger works as well. Then choose something from the catalog, and send it back. The numbers on each gift count its places in each palace, and you can switch that advice off. **New match** offers three rivals and three floor plans. The match and your victories are kept in the browser.
 
 It's written in Stet, whose pages are experimental. It has been tried only in Chromium. These commands need Node 22.15 or later.
 
@@ -11,10 +11,18 @@ It's written in Stet, whose pages are experimental. It has been tried only in Ch
     stet prove          # proves the claims
     stet release        # writes the site to site/dist
 
+## Open questions
+
+The brief doesn't settle these. The figures are from matches against a simple scripted player.
+
+1. **Is the most troublesome gift the one with the fewest places?** That's what's built and proved, and she looks no further. In about 5% of Hortensia's turns, another gift would have won by force on her next. In about a third of her defeats, she kept back the one gift that she had no place for herself. A rival who weighed those would be harder to beat, and harder to predict.
+2. **Should two places on the same squares count as one?** They count as two, which only affects the portrait in a corner. In about 4% of the rivals' turns, it had fewer different spots than the gift that was sent. Counting spots would change those choices and the catalog's numbers, and not who has a place for what.
+3. **Must a match outlast a crash of the browser?** It's kept in local storage, where a browser that's killed can lose the last minute's moves and victories. Stet's `:unsent` area would keep them, but what people have already saved would have to be moved there.
+
 ## The rules
 
 - A gift stands on the floor, on no other gift, beside a square that guests can walk to from the door. No step is diagonal.
-- It may also demand a wall behind it, the dome above it, sunlight, warmth, coolness, quiet, or safety from hungry gifts. **How to play** defines each one, and lists the gifts that make it.
+- It may also demand a wall behind it, the dome above it, sunlight, warmth, coolness, quiet, or safety from hungry gifts. **How to play** defines each one, and lists the gifts that it applies to.
 - A placement has to respect the demands of every gift that's already on display.
 - Each gift in the catalog is sent once at most, and none can be refused.
 - A queen loses only when every position and rotation of her new present fails.
@@ -37,11 +45,11 @@ Where the brief was silent, the rival sends first, gifts turn but don't flip, an
 
 A saved match is a list of moves, and any that's unlawful is passed over. **Place again** drops your last placement, along with whatever was passed over after it.
 
-All your tabs share one match. One that has missed some moves catches up in place of making its own, and **Begin** ends a match that's under way only once its warning has been shown.
+All your tabs share one match. A move in a tab that has fallen behind only brings it up to date. **Begin** ends a match that's under way only once its warning has been shown.
 
 ## What's proved
 
-[etiquette.stet](site/src/rules/etiquette.stet) says what an acceptable palace is, and [protocol.stet](site/src/rules/protocol.stet) says which moves are lawful and what they do. These hold in every match.
+[etiquette.stet](site/src/rules/etiquette.stet) says what an acceptable palace is, and [protocol.stet](site/src/rules/protocol.stet) says which moves are lawful and what they do. These hold in every match, for calls that return. **Answers** says which are proved to return.
 
 **Palaces**
 - Both palaces are always acceptable, and the present in hand is refused a place exactly when it would make its palace unacceptable.
@@ -69,11 +77,11 @@ All your tabs share one match. One that has missed some moves catches up in plac
 
 ## What's only tested
 
-The proofs stop at the edge of site/src/rules, and wouldn't notice a different catalog or floor plan.
+The proofs stop at the edge of site/src/rules, leave out its survey.stet, and wouldn't notice a different catalog or floor plan.
 
 - What the proofs take as given: each gift's shape, top row, demands and habits, how far a habit reaches and whom it offends, the floor plans and their walls, and where a turned shape lands on the floor.
 - That the rest of the page never panics, which includes the carpet, the letters and the pictures.
-- That the page asks the rules the right question, and shows their answer. That includes the wording of objections and reasons, the counts and dots, the carpet, the slider through a defeat, and the letters.
+- That the page asks the rules the right question, and shows their answer. That includes the wording of objections and reasons, the counts and dots, the carpet and the other marks on a floor, the squares that a gift is drawn on, the slider through a defeat, and the letters. No test checks that a drawing looks like its gift.
 - Which reason is given for a placement that has several faults, and the order of the reasons.
 - The mouse, touch, keys and buttons, keeping the match and your victories in the browser, playing in two tabs, and fitting a dozen windows, from a small phone's to a laptop's.
 - That the better rivals place their gifts better, which is checked in two positions.
