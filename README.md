@@ -16,7 +16,7 @@ It's written in Stet, whose pages are experimental. It has been tried only in Ch
 The brief doesn't settle these. The figures are from matches against a simple scripted player.
 
 1. **Is the most troublesome gift the one with the fewest places?** That's what's built and proved, and she looks no further. In about 5% of Hortensia's turns, another gift would have won by force on her next. In about a third of her defeats, she kept back the one gift that she had no place for herself. A rival who weighed those would be harder to beat, and harder to predict.
-2. **Should two places on the same squares count as one?** They count as two, which only affects the portrait in a corner. In about 4% of the rivals' turns, it had fewer different spots than the gift that was sent. Counting spots would change those choices and the catalog's numbers, and not who has a place for what.
+2. **Should two places on the same squares count as one?** They count as two, which affects the portrait in a corner, and the clock where it just fits between a wall and the hearth. In about 4% of the rivals' turns, the portrait had fewer different spots than the gift that was sent. Counting spots would change those choices and the catalog's numbers, and not who has a place for what.
 3. **Must a match outlast a crash of the browser?** It's kept in local storage, where a browser that's killed can lose the last minute's moves and victories. Stet's `:unsent` area would keep them, but what people have already saved would have to be moved there.
 
 ## The rules

@@ -81,6 +81,17 @@ test "a portrait in a corner has two places on the same squares, one against eac
   expect (places.size, Set.of(footprints).size) == (24, 20)
 }
 
+test "only the portrait and the clock ever have two places on the same squares" {
+  expect Plan.all.map(plan => Gift.all.filter(gift => repeats_a_spot(Palace(plan), gift)))
+    == [[:portrait, :clock], [:portrait, :clock], [:portrait]]
+}
+
+fn repeats_a_spot(palace: Palace, gift: Gift) -> Bool {
+  places = palace.places_for(gift)
+  Set.of(places.map(place => grid.all_squares().filter(square => place.covers(square)))).size
+    < places.size
+}
+
 test "an empty palace has room for any gift" {
   expect Palace(each(Plan.all)).has_room_for(each(Gift.all))
 }
