@@ -2,7 +2,7 @@
 
 A game in a web page. You and a rival queen exchange awkward presents, all of which must be displayed, until one palace has no acceptable place for the latest. Then the footmen show why, and the thank-you letters go out.
 
-Each turn, move your present over your palace and click to put it down. Right-click or press R to turn it. The arrow keys move it too, and Enter then puts it down. A finger works as well. Then choose something from the catalog, and send it back. The numbers on each gift count its places in each palace, and you can switch that advice off. **New match** offers three rivals and three floor plans. The match and your victories are kept in the browser.
+Each turn, move your present over your palace and click to put it down. Right-click or press R to turn it. The arrow keys move it too, and Enter then puts it down. A finger works as well. Then choose something from the catalog, and send it back. The numbers on each gift count its places in each palace, and you can switch that advice off. **New match** offers three rivals and three floor plans, Classic or a numbered season, and who sends first. The match and your victories are kept in the browser.
 
 It's written in Stet, whose pages are experimental. It has been tried only in Chromium. These commands need Node 22.15 or later.
 
@@ -11,14 +11,6 @@ It's written in Stet, whose pages are experimental. It has been tried only in Ch
     stet prove          # proves the claims
     stet release        # writes the site to site/dist
 
-## Open questions
-
-The brief doesn't settle these. The figures are from matches against a simple scripted player.
-
-1. **Is the most troublesome gift the one with the fewest places?** That's what's built and proved, and she looks no further. In about 5% of Hortensia's turns, another gift would have won by force on her next. In about a third of her defeats, she kept back the one gift that she had no place for herself. A rival who weighed those would be harder to beat, and harder to predict.
-2. **Should two places on the same squares count as one?** They count as two, which affects the portrait in a corner, and the clock where it just fits between a wall and the hearth. In about 4% of the rivals' turns, the portrait had fewer different spots than the gift that was sent. Counting spots would change those choices and the catalog's numbers, and not who has a place for what.
-3. **Must a match outlast a crash of the browser?** It's kept in local storage, where a browser that's killed can lose the last minute's moves and victories. Stet's `:unsent` area would keep them, but what people have already saved would have to be moved there.
-
 ## The rules
 
 - A gift stands on the floor, on no other gift, beside a square that guests can walk to from the door. No step is diagonal.
@@ -26,8 +18,8 @@ The brief doesn't settle these. The figures are from matches against a simple sc
 - A placement has to respect the demands of every gift that's already on display.
 - Each gift in the catalog is sent once at most, and none can be refused.
 - A queen loses only when every position and rotation of her new present fails.
-- A *place* is a position and a rotation, so two places may cover the same squares. In a corner the portrait can back onto either wall, which gives it 24 places in the empty Summer Palace, on 20 different sets of squares.
-- The rival always sends the most troublesome gift, which is the one that has the fewest places in your palace. If several tie, she sends the one that has the fewest in hers.
+- A *place* is a position and a rotation, so two rotations on the same squares are two places. In a corner the portrait can back onto either wall, which gives it 24 places in the empty Summer Palace, on 20 different sets of squares.
+- The rival always sends the most troublesome gift, which is the one that has the fewest places in your palace. If several tie, she sends the one that has the fewest in hers. She looks no further ahead than that.
 
 | Demand or habit | Gifts |
 |-|-|
@@ -41,11 +33,29 @@ The brief doesn't settle these. The figures are from matches against a simple sc
 | Noisy | organ, elephant, cannon, clock, parrot |
 | Hungry | giraffe, elephant, crocodile, poet |
 
-Where the brief was silent, the rival sends first, gifts turn but don't flip, and you may place your present again until you've sent one back. If all twenty gifts find a place, it's a truce. The rivals differ only in how well they arrange their own palaces.
+Either queen may send first. Gifts turn but don't flip, and you may place your present again until you've sent one back. If the whole catalog finds a place, it's a truce. The rivals differ only in how well they arrange their own palaces.
 
-A saved match is a list of moves, and any that's unlawful is passed over. **Place again** drops your last placement, along with whatever was passed over after it.
+When a present is refused for want of a path, the floor marks every bare square that guests then couldn't reach, even one that was out of reach already, and runs no carpet there.
 
-All your tabs share one match. A move in a tab that has fallen behind only brings it up to date. **Begin** ends a match that's under way only once its warning has been shown.
+### Seasons
+
+In **Classic**, the palaces start empty and the catalog has all twenty gifts. A **season** is numbered from 1 to 999, and deals them out:
+
+- One is the *heirloom*. It stands in both palaces from the start, in the same position and rotation, and is on display like any other gift. It never moves, and the letters thank nobody for it.
+- Four are *sold out*.
+- The other fifteen are the catalog. Only these can be sent, and the rivals consider only these. Each starts with at least three places in each palace.
+
+The deal depends only on the number and the floor plan, so a friend can play the same one. On each plan, no two numbers give the same deal, and every gift is the heirloom in some seasons and sold out in others.
+
+**New match** opens on the current match's choices. With a season chosen, anything but a whole number from 1 to 999 gets a message, and nothing begins. **Draw** picks a different number at random. A victory counts for its rival and floor plan, whatever the season and whoever sent first.
+
+### Saving
+
+A saved match is its choices and a list of moves. Any move that's unlawful is passed over, such as one that sends a gift from outside the catalog. A save with an impossible season is unreadable. A first visit, and a match that was saved before there were seasons, is Classic with her sending first. **Place again** drops your last placement, along with whatever was passed over after it, and never lifts the heirloom.
+
+All your tabs share one match. A move in a tab that has fallen behind only brings it up to date. A match is under way from when you've placed or sent something until it's over, and **Begin** ends such a match only once its warning has been shown.
+
+There's one limit: the match is kept in local storage, so a browser that's killed may lose its last moves and victories.
 
 ## What's proved
 
