@@ -28,3 +28,22 @@ pub fn place_giraffe(tab: BrowserTab) { press_keys(tab, "left up enter") }
 pub fn heading(tab: BrowserTab) -> Text { tab.texts(css(".desk h2")).join("") }
 pub fn status(tab: BrowserTab) -> Text { tab.texts(css(".desk [role=status]")).join("") }
 pub fn held(tab: BrowserTab) -> Text { tab.name_of(css(".held")) }
+
+pub fn begin_match(tab: BrowserTab, choices: [Str]) {
+  tab.click("New match")
+  for choice in choices { tab.click(choice) }
+  tab.click("Begin")
+}
+
+// Whether New match says that it would end the match.
+pub fn is_warned(tab: BrowserTab) -> Bool {
+  tab.click("New match")
+  has_warning = tab.is_visible("This ends the match that you’re playing.")
+  tab.click("Cancel")
+  has_warning
+}
+
+pub fn send(tab: BrowserTab, card: Str) {
+  tab.click(card)
+  tab.click("Send it")
+}

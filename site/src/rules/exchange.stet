@@ -8,6 +8,7 @@ import ./plans { Plan }
 import ./protocol { Situation }
 
 pub type Queen = you | rival
+pub Queen is Json
 
 pub table Queen.other(self) -> Queen {
   :you   => :rival
@@ -32,6 +33,7 @@ pub type Move = send(Gift) | place(Placement)
 pub Move is Json
 
 pub type Exchange {
+  pub readonly first_sender: Queen,
   pub readonly yours: Palace,
   pub readonly hers: Palace,
   pub readonly sent: List<Gift>,
@@ -58,12 +60,13 @@ pub type Exchange {
   claim @sent.size
     == @yours.displays.size + @hers.displays.size + (if @phase.present() is none { 0 } else { 1 })
   // The presents go to each queen in turn, and stay with her.
-  claim (@turn == :you) == (@sent.size % 2 == 1)
+  claim (@turn == @first_sender) == (@sent.size % 2 == 0)
   claim every position in 0..@sent.size {
     is_in_hand = @phase.present() == @sent[position]
+    is_yours = (position % 2 == 0) == (@first_sender == :rival)
     is_in_hand == (position == @sent.size - 1 and @phase.present() is not none)
-      and shows(@yours, @sent[position]) == (position % 2 == 0 and not is_in_hand)
-      and shows(@hers, @sent[position]) == (position % 2 == 1 and not is_in_hand)
+      and shows(@yours, @sent[position]) == (is_yours and not is_in_hand)
+      and shows(@hers, @sent[position]) == (not is_yours and not is_in_hand)
   }
   // A queen is never left choosing from nothing, and nobody escapes by a truce while a gift is
   // left.
@@ -89,20 +92,37 @@ pub spec fn Exchange.situation(self) -> Situation {
   }
 }
 
-// The rival starts it.
-pub fn Exchange.new(plan: Plan) -> Exchange {
-  claim result.situation() == protocol.start(plan)
+pub fn Exchange.new(plan: Plan, first_sender: Queen = :rival) -> Exchange {
+  claim result.situation() == protocol.start(plan, first_sender)
 
-  Exchange { yours: Palace(plan), hers: Palace(plan), sent: [], turn: :rival, phase: :choosing }
+  Exchange {
+    first_sender,
+    yours: Palace(plan),
+    hers: Palace(plan),
+    sent: [],
+    turn: first_sender,
+    phase: :choosing,
+  }
 }
 
 pub fn Exchange.palace_of(self, queen: Queen) -> read Palace {
   if queen == :you { @yours } else { @hers }
 }
 
-// Whether you have something to lose by starting again.
+// Whether you have something to lose by starting again, having placed or sent a gift.
 pub fn Exchange.is_under_way(self) -> Bool {
-  not @yours.displays.is_empty() and not @phase.is_over()
+  has_moved = if @first_sender == :you {
+    not @sent.is_empty()
+  } else {
+    not @yours.displays.is_empty()
+  }
+
+  has_moved and not @phase.is_over()
+}
+
+// Whether the latest move was yours, and placed a present.
+pub fn Exchange.have_you_just_placed(self) -> Bool {
+  @turn == :you and @phase == :choosing and not @sent.is_empty()
 }
 
 // The gifts that can still be sent.
@@ -112,13 +132,13 @@ pub fn Exchange.catalog(self) -> List<Gift> {
   Gift.all.filter(gift => not @sent.has(gift))
 }
 
-// Who has been sent this gift, if anyone. The queens take turns, and the first gift comes to you.
+// Who has been sent this gift, if anyone. The queens take turns.
 pub fn Exchange.recipient_of(self, gift: Gift) -> Queen? {
   claim every queen: Queen { (result == queen) == @situation().is_with(queen, gift) }
   claim (result is not none) == @sent.has(gift)
 
   position = try @sent.find(gift)
-  if position % 2 == 0 { :you } else { :rival }
+  if position % 2 == 0 { @first_sender.other() } else { @first_sender }
 }
 
 // Makes a move for the queen whose turn it is. Returns false, and changes nothing, if she may not.

@@ -16,14 +16,14 @@ pub spec data Situation {
   phase: Phase,
 }
 
-pub spec fn start(plan: Plan) -> Situation {
-  Situation { plan, yours: [], hers: [], sent: [], turn: :rival, phase: :choosing }
+pub spec fn start(plan: Plan, first_sender: Queen) -> Situation {
+  Situation { plan, yours: [], hers: [], sent: [], turn: first_sender, phase: :choosing }
 }
 
 // Where a list of moves leads. One that isn't allowed when its turn comes is passed over.
-pub spec fn outcome(plan: Plan, moves: [Move]) -> Situation {
-  last = moves.last() else return start(plan)
-  before = outcome(plan, moves[..moves.size - 1])
+pub spec fn outcome(opening: Situation, moves: [Move]) -> Situation {
+  last = moves.last() else return opening
+  before = outcome(opening, moves[..moves.size - 1])
   if before.allows(last) { before.after(last) } else { before }
 }
 

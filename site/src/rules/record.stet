@@ -1,34 +1,56 @@
 // A match as its settings and its moves. All else about it is worked out by playing them again.
 import json { Json }
 
-import ./exchange { Exchange, Move }
+import ./exchange { Exchange, Move, Queen }
 import ./gifts { Gift }
 import ./palace { Palace }
 import ./plans { Plan }
 import ./protocol { Situation }
 import ./rival { Rival, most_troublesome }
 
-pub data Record { plan: Plan, rival: Rival, seed: Int, moves: List<Move> }
+// The defaults are those of a match that was saved before there was a choice.
+pub data Record {
+  plan: Plan,
+  rival: Rival,
+  seed: Int,
+  moves: List<Move>,
+  first_sender: Queen = :rival,
+}
+
 pub Record is Json
 
-// A new match begins with her first present already at your door.
-pub fn Record.new(plan: Plan, rival: Rival, seed: Int) -> Record {
+// If she sends first, a new match begins with her present already at your door.
+pub fn Record.new(plan: Plan, rival: Rival, seed: Int, first_sender: Queen = :rival) -> Record {
   claim never panics
   claim terminates
-  claim result == Record { plan, rival, seed, moves: result.moves }
-  claim result.moves is [:send(first)] and every other: Gift {
-    Palace(plan).places_for(first).size <= Palace(plan).places_for(other).size
+  claim result == Record { plan, rival, seed, first_sender, moves: result.moves }
+  claim if first_sender == :you { result.moves.is_empty() }
+  claim if first_sender == :rival {
+    result.moves is [:send(first)] and every other: Gift {
+      Palace(plan).places_for(first).size <= Palace(plan).places_for(other).size
+    }
   }
 
-  opening = most_troublesome(Exchange(plan)) else panic("the catalog starts full")
-  Record { plan, rival, seed, moves: [:send(opening)] }
+  blank = Record { plan, rival, seed, first_sender, moves: [] }
+  if first_sender == :you { return blank }
+  gift = most_troublesome(blank.start()) else panic("the catalog starts full")
+  Record { ..blank, moves: [:send(gift)] }
+}
+
+pub spec fn Record.opening(self) -> Situation { protocol.start(@plan, @first_sender) }
+
+// The match before its first move.
+fn Record.start(self) -> Exchange {
+  claim result.situation() == @opening()
+
+  Exchange(@plan, first_sender: @first_sender)
 }
 
 // A move that breaks the rules is passed over.
 pub fn Record.replay(self) -> Exchange {
   claim never panics
   claim terminates
-  claim result.situation() == protocol.outcome(@plan, @moves)
+  claim result.situation() == protocol.outcome(@opening(), @moves)
 
   // However the record was tampered with, it's played in its own palace, and nothing is made up.
   claim result.yours.plan == @plan and result.hers.plan == @plan
@@ -37,7 +59,7 @@ pub fn Record.replay(self) -> Exchange {
     @moves.has(:place(display))
   }
 
-  var exchange = Exchange(@plan)
+  var exchange = @start()
   for move in @moves { _ = exchange.play(move) }
   exchange
 }
@@ -47,15 +69,15 @@ pub fn Record.with_your_move(self, move: Move) -> Record? {
   claim never panics
   claim terminates
 
-  spec now = protocol.outcome(@plan, @moves)
+  spec now = protocol.outcome(@opening(), @moves)
   claim (result is not none) == (now.turn == :you and now.allows(move))
   claim if result is some(later) {
     later == Record { ..self, moves: later.moves }
-      and protocol.outcome(@plan, later.moves) == now.after(move)
+      and protocol.outcome(@opening(), later.moves) == now.after(move)
   }
 
   // You can never arrange her palace for her.
-  claim if result is some(later) { protocol.outcome(@plan, later.moves).hers == now.hers }
+  claim if result is some(later) { protocol.outcome(@opening(), later.moves).hers == now.hers }
 
   var exchange = @replay()
   if exchange.turn != :you or not exchange.play(move) { return none }
@@ -69,20 +91,21 @@ pub fn Record.taken_back(self) -> Record? {
   claim never panics
   claim terminates
 
-  spec now = protocol.outcome(@plan, @moves)
-  claim (result is not none) == (now.turn == :you and now.phase == :choosing)
+  spec now = protocol.outcome(@opening(), @moves)
+  claim (result is not none)
+    == (now.turn == :you and now.phase == :choosing and not now.sent.is_empty())
   claim if result is some(earlier) {
     earlier == Record { ..self, moves: earlier.moves }
       and now.yours.last() is some(latest)
-      and protocol.outcome(@plan, earlier.moves)
+      and protocol.outcome(@opening(), earlier.moves)
         == Situation { ..now, yours: now.yours[..now.yours.size - 1], phase: :placing(latest.gift) }
   }
 
-  var exchange = Exchange(@plan), last_lawful = 0
+  var exchange = @start(), last_lawful = 0
   for index, move in @moves {
-    invariant exchange.situation() == protocol.outcome(@plan, @moves[..index])
-    invariant if exchange.turn == :you and exchange.phase == :choosing {
-      before = protocol.outcome(@plan, @moves[..last_lawful])
+    invariant exchange.situation() == protocol.outcome(@opening(), @moves[..index])
+    invariant if exchange.have_you_just_placed() {
+      before = protocol.outcome(@opening(), @moves[..last_lawful])
       0 <= last_lawful < index
         and before.allows(@moves[last_lawful])
         and before.after(@moves[last_lawful]) == exchange.situation()
@@ -91,6 +114,6 @@ pub fn Record.taken_back(self) -> Record? {
     if exchange.play(move) { last_lawful = index }
   }
 
-  if exchange.turn != :you or exchange.phase != :choosing { return none }
+  if not exchange.have_you_just_placed() { return none }
   Record { ..self, moves: @moves[..last_lawful] }
 }

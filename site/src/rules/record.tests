@@ -52,3 +52,22 @@ test "only your own placement can be taken back, and only until you've sent a gi
     expect record_of(moves[..count]).taken_back() == expected
   }
 }
+
+test "if you send first, the turns are the other way round, and there's nothing to take back yet" {
+  moves = samples.whole_catalog()
+  expect Record(:summer, :careless, 1, first_sender: :you) == yours_first([])
+  for count, move in moves {
+    record = yours_first(moves[..count])
+    expect (record.with_your_move(move) is not none) == (count % 4 is (0 | 3))
+    expect record.replay().is_under_way() == (count > 0)
+    expected = if count > 0 and count % 4 == 0 {
+      some(yours_first(moves[..count - 1]))
+    } else {
+      none
+    }
+
+    expect record.taken_back() == expected
+  }
+}
+
+fn yours_first(moves: [Move]) -> Record { Record { ..record_of(moves), first_sender: :you } }

@@ -76,3 +76,16 @@ test "every rival can place the last gift, when there's nothing left to plan for
   expect each(Rival.all).next_move(exchange, 1) is some(move) and exchange.play(move)
   expect exchange.phase == :truce
 }
+
+test "if you send first, she answers with the gift that has the fewest places in your empty palace" {
+  (plan, sent, answer, places) = each(
+    (Plan.summer, Gift.giraffe, Gift.tapestry, 12),
+    (Plan.folly, Gift.peacock, Gift.tapestry, 11),
+    (Plan.folly, Gift.tapestry, Gift.giraffe, 12),
+  )
+
+  var exchange = Exchange(plan, first_sender: :you)
+  expect Rival.careless.next_move(exchange, 1) is none and exchange.play(:send(sent))
+  while Rival.careless.next_move(exchange, 1) is some(move) { expect exchange.play(move) }
+  expect exchange.phase == :placing(answer) and exchange.yours.places_for(answer).size == places
+}

@@ -71,7 +71,11 @@ view Placing(gift: Gift) {
 }
 
 view Choosing() {
-  <h2>"Return the compliment"</h2>
+  live has_placed = game.exchange.have_you_just_placed()
+
+  <h2>
+    if @has_placed { "Return the compliment" } else { "Pay the first compliment" }
+  </h2>
   if choice.gift is some(gift) { <Present gift={gift}/> } else { <Wrapped/> }
   <p role="status" class.risky={choice.gift is none and not @dangers.is_empty()}>
     if advice.is_on and choice.gift is some(gift) and advice.places(:rival, gift) is some(count) {
@@ -81,7 +85,9 @@ view Choosing() {
     }
   </p>
   <footer>
-    <button on.click={game.take_back()}><Icon name={icons.undo_2}/>"Place again"</button>
+    if @has_placed {
+      <button on.click={game.take_back()}><Icon name={icons.undo_2}/>"Place again"</button>
+    }
     <button class="primary" disabled={choice.gift is none} on.click={choice.send()}>
       "Send it"
     </button>

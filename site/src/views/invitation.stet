@@ -4,6 +4,7 @@ import widgets/dialog { Dialog }
 
 import ../art/cameo { Cameo }
 import ../art/room { Door, Room }
+import ../rules/exchange { Queen }
 import ../rules/plans { Plan }
 import ../rules/rival { Rival }
 import ../state/game
@@ -13,9 +14,10 @@ import ../words/names
 pub view Invitation(on.close) {
   var rival = game.record.rival
   var plan = game.record.plan
+  var first_sender = game.record.first_sender
 
   <Dialog class="invitation" aria-label="A new match" on.close={on.close()}>
-    <form on.submit={if game.begin(@plan, @rival) { on.close() }}>
+    <form on.submit={if game.begin(@plan, @rival, @first_sender) { on.close() }}>
       <h2>"A new match"</h2>
       <div class="options" role="radiogroup" aria-label="Rival">
         for option in Rival.all { <RivalOption rival={option} chosen={edit @rival}/> }
@@ -24,6 +26,11 @@ pub view Invitation(on.close) {
         for option in Plan.all {
           <PlanOption plan={option} rival={@rival} chosen={edit @plan}/>
         }
+      </div>
+      <div class="options" role="radiogroup" aria-label="Who sends first">
+        <b class="question">"Who sends first"</b>
+        <SenderOption queen={:rival} chosen={edit @first_sender}/>
+        <SenderOption queen={:you} chosen={edit @first_sender}/>
       </div>
       <footer>
         if game.is_under_way {
@@ -69,5 +76,14 @@ view PlanOption(plan: Plan, rival: Rival, edit chosen: Plan) {
     if honors.has_beaten(rival, plan) {
       <small class="honor {plan.name}"><Icon name={icons.crown}/>" Won"</small>
     }
+  </label>
+}
+
+view SenderOption(queen: Queen, edit chosen: Queen) {
+  <label>
+    <input type="radio" name="first-sender" checked={@chosen == queen} on.change={@chosen = queen}/>
+    <b>
+      if queen == :you { "You send first" } else { "She sends first" }
+    </b>
   </label>
 }

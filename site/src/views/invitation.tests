@@ -1,7 +1,9 @@
 import test_tabs { css, open_tab, wait }
 
 import ../rules/samples { put }
-import ../steps { held, open_after, place_giraffe, press_keys }
+import ../steps {
+  begin_match, heading, held, is_warned, open_after, place_giraffe, press_keys, send,
+}
 
 with test_tabs
 
@@ -70,4 +72,39 @@ test "a victory over another rival, in another palace, is credited there" {
   expect tab.count(css(".honor")) == 1 and tab.is_visible(css(".honor.winter"))
   tab.click("Philippa")
   expect tab.count(css(".honor")) == 0
+}
+
+test "if you send first, you start by choosing, and the match is under way once you've sent" {
+  set_time_limit(120s)
+  tab = open_tab("/")
+  begin_match(tab, ["You send first"])
+  expect heading(tab) == "Pay the first compliment" and tab.count(css(".display, .held")) == 0
+  expect tab.count(css(".entry input:not(:disabled)")) == 20 and not tab.is_visible("Place again")
+  expect tab.texts(css("#entry-giraffe .count")) == ["11", "11"]
+  expect not is_warned(tab)
+
+  send(tab, "Giraffe")
+  expect is_warned(tab)
+  wait(3s)
+  expect tab.name_of(css("#floor-rival .display")).starts_with("Giraffe at")
+  expect heading(tab) == "She has sent you a tapestry"
+  expect tab.texts(css(".gone i")) == ["sent to her", "sent to you"]
+  expect is_warned(tab) and tab.count(css("#floor-you .display")) == 0
+}
+
+test "New match opens on who sent first, which a reload and another tab both know" {
+  set_time_limit(120s)
+  (tab, other) = (open_tab("/"), open_tab("/"))
+  tab.click("New match")
+  expect tab.is_checked("She sends first")
+  for target in ["The Folly", "You send first", "Begin"] { tab.click(target) }
+  send(other, "Peacock")
+  tab.reload()
+  wait(3s)
+  expect heading(tab) == "She has sent you a tapestry"
+
+  begin_match(tab, [])
+  send(tab, "Tapestry")
+  wait(3s)
+  expect heading(other) == "She has sent you a giraffe"
 }
