@@ -6,6 +6,7 @@ import ./palace { Palace }
 import ./placement { Placement }
 import ./plans { Plan }
 import ./protocol { Situation }
+import ./seasons { Deal, Season }
 
 pub type Queen = you | rival
 pub Queen is Json
@@ -33,6 +34,7 @@ pub type Move = send(Gift) | place(Placement)
 pub Move is Json
 
 pub type Exchange {
+  pub readonly deal: Deal,
   pub readonly first_sender: Queen,
   pub readonly yours: Palace,
   pub readonly hers: Palace,
@@ -41,6 +43,14 @@ pub type Exchange {
   pub readonly phase: Phase,
 }
   claim @yours.plan == @hers.plan
+  // The heirloom stays where it was dealt, in both palaces.
+  claim if @deal.heirloom() is some(heirloom) {
+    @yours.displays.first() == heirloom and @hers.displays.first() == heirloom
+  }
+  // Neither it nor a gift that's sold out is ever sent.
+  claim every gift in @sent {
+    @deal.heirloom()?.gift != gift and not @deal.sold_out.has(gift)
+  }
   // Each item in the catalog is sent once at most.
   claim every later in 0..@sent.size {
     every earlier in 0..later { @sent[earlier] != @sent[later] }
@@ -53,11 +63,12 @@ pub type Exchange {
   claim if @phase is :placing(gift) {
     not (if @turn == :you { @yours } else { @hers }).has_no_place_for(gift)
   }
-  // No present is refused, and none appears that wasn't sent.
+  // No present is refused, and nothing but the heirloom appears without being sent.
   claim every gift: Gift {
-    @sent.has(gift) == (shows(@yours, gift) or shows(@hers, gift) or @phase.present() == gift)
+    (@sent.has(gift) or @deal.heirloom()?.gift == gift)
+      == (shows(@yours, gift) or shows(@hers, gift) or @phase.present() == gift)
   }
-  claim @sent.size
+  claim @sent.size + 2 * @deal.palace.displays.size
     == @yours.displays.size + @hers.displays.size + (if @phase.present() is none { 0 } else { 1 })
   // The presents go to each queen in turn, and stay with her.
   claim (@turn == @first_sender) == (@sent.size % 2 == 0)
@@ -71,10 +82,10 @@ pub type Exchange {
   // A queen is never left choosing from nothing, and nobody escapes by a truce while a gift is
   // left.
   claim if @phase == :choosing {
-    any gift: Gift { not @sent.has(gift) }
+    any gift: Gift { @deal.offers(gift) and not @sent.has(gift) }
   }
   claim if @phase == :truce {
-    every gift: Gift { @sent.has(gift) }
+    every gift: Gift { @sent.has(gift) == @deal.offers(gift) }
   }
 
 spec fn shows(palace: Palace, gift: Gift) -> Bool {
@@ -84,6 +95,8 @@ spec fn shows(palace: Palace, gift: Gift) -> Bool {
 pub spec fn Exchange.situation(self) -> Situation {
   Situation {
     plan: @yours.plan,
+    heirloom: @deal.heirloom(),
+    sold_out: @deal.sold_out,
     yours: @yours.displays,
     hers: @hers.displays,
     sent: @sent,
@@ -92,13 +105,16 @@ pub spec fn Exchange.situation(self) -> Situation {
   }
 }
 
-pub fn Exchange.new(plan: Plan, first_sender: Queen = :rival) -> Exchange {
-  claim result.situation() == protocol.start(plan, first_sender)
+pub fn Exchange.new(plan: Plan, season: Season? = none, first_sender: Queen = :rival) -> Exchange {
+  claim result.situation() == protocol.start(Deal(plan, season), first_sender)
+  claim identical(result.yours, result.hers)
 
+  deal = Deal(plan, season)
   Exchange {
     first_sender,
-    yours: Palace(plan),
-    hers: Palace(plan),
+    yours: deal.palace,
+    hers: deal.palace,
+    deal,
     sent: [],
     turn: first_sender,
     phase: :choosing,
@@ -109,12 +125,19 @@ pub fn Exchange.palace_of(self, queen: Queen) -> read Palace {
   if queen == :you { @yours } else { @hers }
 }
 
+// What the queen has been sent and has put on display, which leaves out the heirloom.
+pub fn Exchange.presents_shown_by(self, queen: Queen) -> [Placement] {
+  claim every display in result { @sent.has(display.gift) }
+
+  @palace_of(queen).displays[@deal.palace.displays.size..]
+}
+
 // Whether you have something to lose by starting again, having placed or sent a gift.
 pub fn Exchange.is_under_way(self) -> Bool {
   has_moved = if @first_sender == :you {
     not @sent.is_empty()
   } else {
-    not @yours.displays.is_empty()
+    not @presents_shown_by(:you).is_empty()
   }
 
   has_moved and not @phase.is_over()
@@ -127,14 +150,23 @@ pub fn Exchange.have_you_just_placed(self) -> Bool {
 
 // The gifts that can still be sent.
 pub fn Exchange.catalog(self) -> List<Gift> {
-  claim every gift: Gift { result.has(gift) != @sent.has(gift) }
+  claim every gift: Gift { result.has(gift) == @situation().is_in_catalog(gift) }
 
-  Gift.all.filter(gift => not @sent.has(gift))
+  Gift.all.filter(gift => @is_in_catalog(gift))
+}
+
+pub fn Exchange.is_in_catalog(self, gift: Gift) -> Bool {
+  claim result == @situation().is_in_catalog(gift)
+
+  @deal.offers(gift) and not @sent.has(gift)
 }
 
 // Who has been sent this gift, if anyone. The queens take turns.
 pub fn Exchange.recipient_of(self, gift: Gift) -> Queen? {
-  claim every queen: Queen { (result == queen) == @situation().is_with(queen, gift) }
+  claim every queen: Queen {
+    (result == queen) == (@situation().is_with(queen, gift) and @deal.heirloom()?.gift != gift)
+  }
+
   claim (result is not none) == @sent.has(gift)
 
   position = try @sent.find(gift)
@@ -164,7 +196,7 @@ pub proof fn goes_on_until_it_is_over(exchange: Exchange) {
 
   prove every gift: Gift {
     exchange.situation().allows(:send(gift))
-      == (exchange.phase == :choosing and not exchange.sent.has(gift))
+      == (exchange.phase == :choosing and exchange.is_in_catalog(gift))
   }
 
   prove every new: Placement {
@@ -175,7 +207,7 @@ pub proof fn goes_on_until_it_is_over(exchange: Exchange) {
 }
 
 fn Exchange.send(edit self, gift: Gift) -> Bool {
-  claim result == (old @phase == :choosing and not (old @sent).has(gift))
+  claim result == (old @phase == :choosing and (old self).is_in_catalog(gift))
   claim identical(@yours, old @yours) and identical(@hers, old @hers)
   claim if result {
     @sent == old @sent + [gift]
@@ -183,7 +215,7 @@ fn Exchange.send(edit self, gift: Gift) -> Bool {
       and (@phase == :placing(gift) or @phase == :lost(gift))
   }
 
-  if @phase != :choosing or @sent.has(gift) { return false }
+  if @phase != :choosing or not @is_in_catalog(gift) { return false }
   receiver = @turn.other()
   has_room = @palace_of(receiver).has_room_for(gift)
   @sent.push(gift)

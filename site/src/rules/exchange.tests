@@ -43,3 +43,22 @@ test "a gift's recipient is the queen who displays it, holds it or lost by it" {
     == [some(Queen.you), some(Queen.rival), some(Queen.you), none]
   expect samples.after(samples.defeat()[..3]).recipient_of(:cheese) == :rival
 }
+
+test "a season ends in a truce once its fifteen gifts are on display, whoever sent first" {
+  first_sender = each(Queen.all)
+  var exchange = Exchange(:summer, season: 999, first_sender: first_sender)
+  for move in samples.whole_season() { expect exchange.play(move) }
+  expect exchange.phase == :truce and exchange.sent.size == 15
+  expect Queen.all.map(queen => exchange.presents_shown_by(queen).size)
+    == if first_sender == :you { [7, 8] } else { [8, 7] }
+}
+
+// Season 3 has the peacock, with its fan down column 3. Season 9 has the cake, just inside the
+// door.
+test "an heirloom's demands count as any other gift's do" {
+  palace = Exchange(:summer, season: 3).yours
+  expect palace.objection_to(put(:elephant, 4, 3)) == :disturbs(:peacock, :noisy)
+  expect palace.objection_to(put(:cheese, 2, 4)) == :collides(:peacock)
+  expect Exchange(:summer, season: 9).hers.objection_to(put(:poet, 5, 3))
+    == :disturbs(:cake, :hungry)
+}

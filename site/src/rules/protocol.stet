@@ -5,10 +5,13 @@ import ./exchange { Move, Phase, Queen }
 import ./gifts { Gift }
 import ./placement { Placement }
 import ./plans { Plan }
+import ./seasons { Deal }
 
 // All that there is to know about a match at one moment.
 pub spec data Situation {
   plan: Plan,
+  heirloom: Placement?,
+  sold_out: List<Gift>,
   yours: List<Placement>,
   hers: List<Placement>,
   sent: List<Gift>,
@@ -16,8 +19,17 @@ pub spec data Situation {
   phase: Phase,
 }
 
-pub spec fn start(plan: Plan, first_sender: Queen) -> Situation {
-  Situation { plan, yours: [], hers: [], sent: [], turn: first_sender, phase: :choosing }
+pub spec fn start(deal: Deal, first_sender: Queen) -> Situation {
+  Situation {
+    plan: deal.palace.plan,
+    heirloom: deal.heirloom(),
+    sold_out: deal.sold_out,
+    yours: deal.palace.displays,
+    hers: deal.palace.displays,
+    sent: [],
+    turn: first_sender,
+    phase: :choosing,
+  }
 }
 
 // Where a list of moves leads. One that isn't allowed when its turn comes is passed over.
@@ -30,9 +42,13 @@ pub spec fn outcome(opening: Situation, moves: [Move]) -> Situation {
 // Whether the queen whose turn it is may make this move.
 pub spec fn Situation.allows(self, move: Move) -> Bool {
   match move {
-    :send(gift) => @phase == :choosing and not @sent.has(gift)
+    :send(gift) => @phase == :choosing and @is_in_catalog(gift)
     :place(new) => @phase == :placing(new.gift) and @could_display(@turn, new)
   }
+}
+
+pub spec fn Situation.is_in_catalog(self, gift: Gift) -> Bool {
+  @heirloom?.gift != gift and not @sold_out.has(gift) and not @sent.has(gift)
 }
 
 // What comes of a move that's allowed.
@@ -51,7 +67,7 @@ pub spec fn Situation.after_sending(self, gift: Gift) -> Situation {
 }
 
 pub spec fn Situation.after_placing(self, new: Placement) -> Situation {
-  was_the_last = every gift: Gift { @sent.has(gift) }
+  was_the_last = every gift: Gift { not @is_in_catalog(gift) }
   phase = if was_the_last { Phase.truce } else { Phase.choosing }
   match @turn {
     :you => Situation { ..self, yours: @yours + [new], phase }

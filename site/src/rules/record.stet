@@ -3,10 +3,10 @@ import json { Json }
 
 import ./exchange { Exchange, Move, Queen }
 import ./gifts { Gift }
-import ./palace { Palace }
 import ./plans { Plan }
 import ./protocol { Situation }
 import ./rival { Rival, most_troublesome }
+import ./seasons { Deal, Season }
 
 // The defaults are those of a match that was saved before there was a choice.
 pub data Record {
@@ -14,36 +14,48 @@ pub data Record {
   rival: Rival,
   seed: Int,
   moves: List<Move>,
+  season: Season? = none,
   first_sender: Queen = :rival,
 }
 
 pub Record is Json
 
 // If she sends first, a new match begins with her present already at your door.
-pub fn Record.new(plan: Plan, rival: Rival, seed: Int, first_sender: Queen = :rival) -> Record {
+pub fn Record.new(
+  plan: Plan,
+  rival: Rival,
+  seed: Int,
+  season: Season? = none,
+  first_sender: Queen = :rival,
+) -> Record {
   claim never panics
   claim terminates
-  claim result == Record { plan, rival, seed, first_sender, moves: result.moves }
+  claim result == Record { plan, rival, seed, season, first_sender, moves: result.moves }
   claim if first_sender == :you { result.moves.is_empty() }
   claim if first_sender == :rival {
-    result.moves is [:send(first)] and every other: Gift {
-      Palace(plan).places_for(first).size <= Palace(plan).places_for(other).size
+    deal = Deal(plan, season)
+    result.moves is [:send(first)] and deal.offers(first) and every other: Gift {
+      if deal.offers(other) {
+        deal.palace.places_for(first).size <= deal.palace.places_for(other).size
+      }
     }
   }
 
-  blank = Record { plan, rival, seed, first_sender, moves: [] }
+  blank = Record { plan, rival, seed, season, first_sender, moves: [] }
   if first_sender == :you { return blank }
   gift = most_troublesome(blank.start()) else panic("the catalog starts full")
   Record { ..blank, moves: [:send(gift)] }
 }
 
-pub spec fn Record.opening(self) -> Situation { protocol.start(@plan, @first_sender) }
+pub spec fn Record.opening(self) -> Situation {
+  protocol.start(Deal(@plan, @season), @first_sender)
+}
 
 // The match before its first move.
 fn Record.start(self) -> Exchange {
   claim result.situation() == @opening()
 
-  Exchange(@plan, first_sender: @first_sender)
+  Exchange(@plan, season: @season, first_sender: @first_sender)
 }
 
 // A move that breaks the rules is passed over.
@@ -56,7 +68,7 @@ pub fn Record.replay(self) -> Exchange {
   claim result.yours.plan == @plan and result.hers.plan == @plan
   claim every gift in result.sent { @moves.has(:send(gift)) }
   claim every display in result.yours.displays + result.hers.displays {
-    @moves.has(:place(display))
+    @moves.has(:place(display)) or Deal(@plan, @season).heirloom() == display
   }
 
   var exchange = @start()
@@ -99,6 +111,11 @@ pub fn Record.taken_back(self) -> Record? {
       and now.yours.last() is some(latest)
       and protocol.outcome(@opening(), earlier.moves)
         == Situation { ..now, yours: now.yours[..now.yours.size - 1], phase: :placing(latest.gift) }
+  }
+
+  // The heirloom is never lifted.
+  claim if result is some(earlier) and now.heirloom is some(heirloom) {
+    protocol.outcome(@opening(), earlier.moves).yours.first() == heirloom
   }
 
   var exchange = @start(), last_lawful = 0

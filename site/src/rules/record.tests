@@ -71,3 +71,26 @@ test "if you send first, the turns are the other way round, and there's nothing 
 }
 
 fn yours_first(moves: [Move]) -> Record { Record { ..record_of(moves), first_sender: :you } }
+
+// Season 999 has the portrait for its heirloom, and the cake is sold out.
+test "a saved move that sends the heirloom or a sold-out gift is passed over" {
+  exchange =
+    Record { ..yours_first([:send(:portrait), :send(:cake), :send(:harp)]), season: 999 }.replay()
+  expect exchange.sent == [:harp] and (exchange.turn, exchange.phase) == (:rival, :placing(:harp))
+  expect exchange.catalog().size == 14 and exchange.recipient_of(:portrait) is none
+}
+
+test "an heirloom can't be taken back, and doesn't put a match under way" {
+  record = Record(:summer, :careless, 1, season: 999, first_sender: each(Queen.all))
+  expect record.replay().yours.displays.size == 1
+  expect record.taken_back() is none and not record.replay().is_under_way()
+}
+
+test "a save keeps its season and who sent first, and is unreadable if the season is impossible" {
+  text =
+    `{"plan":"summer","rival":"careless","seed":1,"moves":[],"season":999,"first_sender":"you"}`
+  record = Record(:summer, :careless, 1, season: 999, first_sender: :you)
+  expect json.encode(record) == text and json.decode<Record>(text) == record
+  expect json.try_decode<Record>(text.replace("999", each("0", "1000", "-3", "2.5", `"abc"`)))
+    is none
+}

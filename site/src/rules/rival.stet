@@ -38,19 +38,19 @@ pub fn Rival.next_move(self, exchange: Exchange, seed: Int) -> Move? {
 // get.
 pub fn most_troublesome(exchange: Exchange) -> Gift? {
   claim if result is none {
-    every gift: Gift { exchange.sent.has(gift) }
+    every gift: Gift { not exchange.situation().is_in_catalog(gift) }
   }
 
   claim if result is some(chosen) {
-    not exchange.sent.has(chosen) and every other: Gift {
-      exchange.sent.has(other)
+    exchange.situation().is_in_catalog(chosen) and every other: Gift {
+      not exchange.situation().is_in_catalog(other)
         or exchange.yours.places_for(chosen).size <= exchange.yours.places_for(other).size
     }
   }
 
   claim if result is some(chosen) {
     every other: Gift {
-      exchange.sent.has(other)
+      not exchange.situation().is_in_catalog(other)
         or exchange.yours.places_for(chosen).size < exchange.yours.places_for(other).size
         or exchange.hers.places_for(chosen).size <= exchange.hers.places_for(other).size
     }

@@ -1,3 +1,4 @@
+import ./exchange { Queen }
 import ./plans { Plan }
 import ./samples { after, put }
 
@@ -88,4 +89,18 @@ test "if you send first, she answers with the gift that has the fewest places in
   expect Rival.careless.next_move(exchange, 1) is none and exchange.play(:send(sent))
   while Rival.careless.next_move(exchange, 1) is some(move) { expect exchange.play(move) }
   expect exchange.phase == :placing(answer) and exchange.yours.places_for(answer).size == places
+}
+
+test "every rival plays a season to its end, from its catalog, whoever sends first" {
+  set_time_limit(120s)
+  (rival, first_sender) = (each(Rival.all), each(Queen.all))
+  plan = Plan.all[(Int(rival) + Int(first_sender)) % 3]
+  var played = Exchange(plan, season: 7 + Int(rival), first_sender: first_sender)
+  (heirloom, offered) = (played.yours.displays[0], played.catalog())
+  while not played.phase.is_over() {
+    expect played.play(rival.next_move(played, 1) else your_first_option(played))
+  }
+
+  expect played.sent.size > 2 and played.sent.all(gift => offered.has(gift))
+  expect played.yours.displays[0] == heirloom and played.hers.displays[0] == heirloom
 }

@@ -3,6 +3,7 @@ import ./exchange { Exchange, Move }
 import ./gifts { Gift }
 import ./grid { Column, Rotation, Row, Square }
 import ./placement { Placement }
+import ./seasons { Season }
 
 pub fn put(gift: Gift, x: Column, y: Row, rotation: Rotation = :upright) -> Placement {
   Placement { gift, at: Square { x, y }, rotation }
@@ -13,8 +14,8 @@ pub fn exchanging(placements: [Placement]) -> List<Move> {
   placements.flat_map(placement => [Move.send(placement.gift), Move.place(placement)])
 }
 
-pub fn after(moves: [Move]) -> Exchange {
-  var exchange = Exchange(:summer)
+pub fn after(moves: [Move], season: Season? = none) -> Exchange {
+  var exchange = Exchange(:summer, season: season)
   for move in moves { expect exchange.play(move) }
   exchange
 }
@@ -55,5 +56,27 @@ pub fn eve_of_victory() -> List<Move> {
   exchanging([
     put(:giraffe, 3, 3), put(:python, 1, 1), put(:organ, 6, 0), put(:harp, 7, 3),
     put(:crocodile, 1, 1), put(:gondola, 1, 6), put(:peacock, 6, 5),
+  ])
+}
+
+// Season 999 has the portrait in the bottom left corner, and has sold out of the orange tree, the
+// crocodile, the cannon and the cake. These are its other fifteen.
+pub fn whole_season() -> List<Move> {
+  exchanging([
+    put(:giraffe, 5, 3, rotation: :three_quarters),
+    put(:chandelier, 3, 4),
+    put(:python, 2, 4),
+    put(:organ, 7, 6, rotation: :half),
+    put(:tapestry, 2, 6, rotation: :half),
+    put(:clock, 7, 4, rotation: :quarter),
+    put(:harp, 1, 1, rotation: :quarter),
+    put(:telescope, 7, 2, rotation: :half),
+    put(:ice_swan, 6, 5),
+    put(:elephant, 5, 1, rotation: :three_quarters),
+    put(:cheese, 8, 1),
+    put(:gondola, 2, 0, rotation: :half),
+    put(:parrot, 6, 0),
+    put(:poet, 2, 3, rotation: :three_quarters),
+    put(:peacock, 3, 2, rotation: :three_quarters),
   ])
 }

@@ -26,7 +26,7 @@ fn count_places(palace: Palace, gifts: [Gift]) -> Map<Gift, Int> {
   Map.of(gifts, gift => (gift, Int(palace.places_for(gift).size)))
 }
 
-// This is none for a gift that has left the catalog.
+// This is none for a gift that isn't in the catalog.
 pub fn places(queen: Queen, gift: Gift) -> Int? {
   if queen == :you { @your_counts.get(gift) } else { @her_counts.get(gift) }
 }

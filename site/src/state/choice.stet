@@ -7,7 +7,7 @@ var picked: Gift? = none
 pub live gift: Gift? = if game.is_your_choice { @picked } else { none }
 
 pub fn pick(next: Gift) {
-  if game.is_your_choice and not game.exchange.sent.has(next) { @picked = next }
+  if game.is_your_choice and game.exchange.is_in_catalog(next) { @picked = next }
 }
 
 pub fn send() {
