@@ -11,6 +11,7 @@ header { display: flex; flex-wrap: wrap; align-items: center; justify-content: s
 hgroup { display: flex; flex-flow: row wrap; align-items: baseline; gap: 0 1rem }
 h1 { margin: 0; color: var(--gold); font-size: clamp(1.4rem, 6vw, 1.85rem); font-style: italic; font-weight: normal }
 hgroup p { margin: 0; color: var(--paper-shade) }
+.season { padding: 0.2rem 0.7rem; border-radius: 1rem; background: var(--gold); color: var(--ink); font-variant-numeric: lining-nums; white-space: nowrap }
 header button { min-height: 1.9rem; border: 1px solid #eab94e77; background: none; color: var(--gold) }
 header button:hover { background: #eab94e22 }
 

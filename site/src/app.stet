@@ -40,6 +40,7 @@ view Page() {
         <p>"Display every present. Send back something worse."</p>
       </hgroup>
       <div class="row">
+        if game.record.season is some(season) { <b class="season">"Season {season}"</b> }
         <button on.click={@popup = :guide}>"How to play"</button>
         <button on.click={@popup = :invitation}>"New match"</button>
       </div>

@@ -2,15 +2,30 @@
 import json
 import test_tabs { BrowserTab, css, open_tab }
 
-import ./rules/exchange { Move }
+import ./rules/exchange { Move, Queen }
 import ./rules/plans { Plan }
 import ./rules/record { Record }
 import ./rules/rival { Rival }
+import ./rules/seasons { Season }
 
 // Opens the page on a match, after these moves.
-pub fn open_after(moves: [Move], plan: Plan = :summer, rival: Rival = :careless) -> BrowserTab {
+pub fn open_after(
+  moves: [Move],
+  plan: Plan = :summer,
+  rival: Rival = :careless,
+  season: Season? = none,
+  first_sender: Queen = :rival,
+) -> BrowserTab {
   tab = open_tab("/")
-  tab.store(:local, "match", json.encode(Record { plan, rival, seed: 1, moves }))
+  tab.store(:local, "match", json.encode(Record {
+    plan,
+    rival,
+    seed: 1,
+    moves,
+    season,
+    first_sender,
+  }))
+
   tab.reload()
   tab
 }
@@ -46,4 +61,15 @@ pub fn is_warned(tab: BrowserTab) -> Bool {
 pub fn send(tab: BrowserTab, card: Str) {
   tab.click(card)
   tab.click("Send it")
+}
+
+// The names on the cards that say this, such as "sold out".
+pub fn cards_saying(tab: BrowserTab, words: Str) -> List<Text> {
+  reasons = tab.texts(css(".gone i"))
+  var found = List<Text>()
+  for i, name in tab.texts(css(".gone .caption")) {
+    if reasons[i] == words { found.push(name) }
+  }
+
+  found
 }

@@ -80,3 +80,9 @@ pub fn whole_season() -> List<Move> {
     put(:peacock, 3, 2, rotation: :three_quarters),
   ])
 }
+
+// As the page wrote it then. You have the giraffe, she has the peacock, and the gondola has come.
+pub const saved_before_seasons: Text = `{"plan":"summer","rival":"shrewd","seed":1,"moves":[`
+  + `{"send":"giraffe"},{"place":{"gift":"giraffe","at":{"x":3,"y":3},"rotation":"upright"}},`
+  + `{"send":"peacock"},{"place":{"gift":"peacock","at":{"x":1,"y":0},"rotation":"upright"}},`
+  + `{"send":"gondola"}]}`

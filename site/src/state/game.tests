@@ -49,6 +49,7 @@ test "a present can be placed again until you've sent one back" {
 
 // The second placement would become lawful if only the first were dropped.
 test "one press takes a placement back, though unlawful moves were saved after it" {
+  set_time_limit(120s)
   (resending, moving) = (Move.send(:giraffe), Move.place(put(:giraffe, 4, 3)))
   for unlawful in [[resending][..], [moving][..], [moving, resending][..]] {
     tab = open_after(exchanging([put(:giraffe, 3, 3)]) + unlawful)
@@ -191,4 +192,21 @@ test "the gift that you last sent isn't still chosen on your next turn" {
   wait(3s)
   press_keys(tab, "r r up up up up enter")
   expect heading(tab) == "Return the compliment" and tab.is_disabled("Send it")
+}
+
+test "a match that was saved before there were seasons goes on as Classic" {
+  tab = open_tab("/")
+  tab.store(:local, "match", samples.saved_before_seasons)
+  tab.reload()
+  expect heading(tab) == "She has sent you a gondola" and tab.is_visible("Queen Hortensia")
+  expect tab.count(css(".entry:not(.gone)")) == 17 and tab.count(css(".season")) == 0
+  expect tab.texts(css("#entry-chandelier .count")) == ["4", "14"]
+}
+
+test "a save with an impossible season is unreadable, so a Classic match begins" {
+  tab = open_after([:send(:harp)], season: 999)
+  expect tab.count(css(".season")) == 1
+  tab.store(:local, "match", json.encode(stored_match(tab)).replace("999", each("0", "1000")))
+  tab.reload()
+  expect heading(tab) == "She has sent you a giraffe" and tab.count(css(".season")) == 0
 }

@@ -36,6 +36,7 @@ h2 { margin: 0; color: var(--gold); font-size: 1.1rem; font-style: italic; font-
 .gone { background: #ffffff0f; color: #b4c2bb }
 .gone :global(.gift-picture) { opacity: 0.16 }
 .gone .emblems { inset: 0 0 1rem; place-content: center }
+.heirloom { box-shadow: inset 0 0 0 1px #eab94e77; color: var(--gold) }
 
 header p { margin: 0; color: var(--paper-shade); font-size: 0.92rem }
 header .count { padding-inline: 0.4rem }

@@ -1,6 +1,6 @@
 // The open catalog, from which both queens choose.
 import ../art/gift_art { GiftPicture }
-import ../rules/exchange { Queen }
+import ../rules/exchange { Exchange, Queen }
 import ../rules/gifts { Gift }
 import ../state/advice
 import ../state/choice
@@ -37,13 +37,22 @@ pub view Catalog() {
   </section>
 }
 
+// Why a gift isn't in the catalog, or none if it is.
+fn absence_of(gift: Gift, exchange: Exchange) -> Text? {
+  if exchange.deal.heirloom()?.gift == gift { return "heirloom" }
+  if exchange.deal.sold_out.has(gift) { return "sold out" }
+  recipient = try exchange.recipient_of(gift)
+  if recipient == :you { "sent to you" } else { "sent to her" }
+}
+
 view Entry(gift: Gift) {
-  live recipient = game.exchange.recipient_of(gift)
+  live absence = absence_of(gift, game.exchange)
 
   <label
     class="entry"
     id="entry-{gift.name}"
-    class.gone={@recipient is not none}
+    class.gone={@absence is not none}
+    class.heirloom={game.exchange.deal.heirloom()?.gift == gift}
     data-tip={demands.summary(gift)}
   >
     <input
@@ -52,7 +61,7 @@ view Entry(gift: Gift) {
       aria-label={names.title(gift)}
       aria-description={demands.summary(gift)}
       checked={choice.gift == gift}
-      disabled={@recipient is not none or not game.is_your_choice}
+      disabled={@absence is not none or not game.is_your_choice}
       on.change={
         choice.pick(gift)
 
@@ -63,10 +72,8 @@ view Entry(gift: Gift) {
     <GiftPicture gift={gift}/>
     <span class="caption">{names.title(gift)}</span>
     <span class="emblems">
-      if @recipient is some(queen) {
-        <i>
-          if queen == :you { "sent to you" } else { "sent to her" }
-        </i>
+      if @absence is some(reason) {
+        <i>{reason}</i>
       } else {
         for demand in gift.demands { <DemandEmblem demand={demand}/> }
         for habit in gift.habits { <HabitEmblem habit={habit}/> }

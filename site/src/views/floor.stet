@@ -50,7 +50,12 @@ pub view Floor(queen: Queen) {
     if @is_active and aim.gift is some(gift) { <NoGoAreas palace={@palace} gift={gift}/> }
     <Carpet palace={if queen == :you { aim.preview } else { @palace }}/>
     <Door plan={@palace.plan}/>
-    for display in @palace.displays key display.gift { <Display display={display}/> }
+    for display in @palace.displays key display.gift {
+      <Display
+        display={display}
+        is_objecting={@is_active and aim.has_moved and aim.objection?.subject() == display.gift}
+      />
+    }
     if @is_active and aim.attempt is some(attempt) {
       if advice.is_on {
         <Hints palace={@palace} gift={attempt.gift} rotation={attempt.rotation}/>
@@ -73,10 +78,10 @@ fn position(placement: Placement) -> Text {
   "translate({room.middle(placement.at)}) rotate({placement.rotation.degrees})"
 }
 
-view Display(display: Placement) {
+view Display(display: Placement, is_objecting: Bool) {
   <g
     class="display"
-    class.objecting={aim.has_moved and aim.objection?.subject() == display.gift}
+    class.objecting={is_objecting}
     role="img"
     aria-label={names.whereabouts(display)}
     data-tip={demands.summary(display.gift)}

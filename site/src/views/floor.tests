@@ -129,3 +129,21 @@ test "another floor plan is drawn with its own squares and door" {
 fn painted(tab: test_tabs.BrowserTab, tile: Str) -> Text {
   (tab.attribute(css("#floor-you .{tile}"), "d") else "").replace("h40v40h-40z", ";")
 }
+
+test "a refusal names the heirloom, and Place again leaves it where it stands" {
+  set_time_limit(120s)
+  tab = open_after([:send(:tapestry)], season: 999)
+  heirloom = "Portrait at column 1, row 6, turned 270°"
+  press_keys(tab, "left left up up down")
+  expect held(tab) == "Holding: Tapestry at column 3, row 6"
+  expect status(tab) == "The portrait is in the way."
+  expect tab.count(css(".objecting")) == 1 and tab.name_of(css("#floor-you .objecting")) == heirloom
+
+  press_keys(tab, "up up up up up enter")
+  tab.reload()
+  tab.click("Place again")
+  expect heading(tab) == "She has sent you a tapestry" and not tab.is_visible("Place again")
+  expect tab.name_of(css("#floor-you .display")) == heirloom
+  expect tab.name_of(css("#floor-rival .display")) == heirloom
+  expect tab.is_visible("Season 999")
+}

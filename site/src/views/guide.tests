@@ -34,3 +34,11 @@ fn read_from_guide(tab: BrowserTab, gift: Gift) -> Text {
 fn is_listed(tab: BrowserTab, id: Str, gift: Gift) -> Bool {
   tab.texts(css("#{id}")).any(line => line.contains(names.noun(gift)))
 }
+
+test "the guide explains seasons" {
+  tab = open_after([:send(:giraffe)])
+  tab.click("How to play")
+  expect ["1 to 999", "heirloom", "sold out", "fifteen"].all(
+    words => tab.has_text(css("#seasons"), words)
+  )
+}

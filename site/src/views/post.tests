@@ -1,6 +1,6 @@
 import test_tabs { css }
 
-import ../rules/samples
+import ../rules/samples { exchanging, put }
 import ../steps { heading, open_after }
 
 with test_tabs
@@ -33,4 +33,32 @@ test "a truce ends in letters too" {
   tab = open_after(samples.whole_catalog())
   expect heading(tab) == "An uneasy truce"
   expect tab.count(css(".display")) == 20 and tab.count(css(".letter")) == 2
+}
+
+test "the letters thank nobody for the heirloom, and the season's number still shows" {
+  moves = exchanging([put(:elephant, 4, 3, rotation: :quarter), put(:tapestry, 3, 0)])
+  tab = open_after(moves + [:send(:chandelier)], season: 999)
+  expect tab.texts(css(".letter p:first-of-type")) == [
+    "We are all taking great care not to mention the elephant.",
+    "The moths speak very highly of your tapestry.",
+  ]
+  expect tab.is_visible("Season 999")
+}
+
+// The only food in your palace is the cake, which is season 9's heirloom.
+test "the loser doesn't call the heirloom a present" {
+  moves = exchanging([
+    put(:gondola, 2, 4, rotation: :quarter),
+    put(:chandelier, 3, 2, rotation: :quarter),
+    put(:ice_swan, 4, 2),
+    put(:telescope, 6, 1, rotation: :quarter),
+  ])
+  tab = open_after(moves + [:send(:giraffe)], season: 9)
+  expect tab.texts(css(".letter.you p"))[1]
+    .starts_with("As for the giraffe, I cannot have my treasures eating one another.")
+}
+
+test "a season's truce comes after fifteen gifts" {
+  tab = open_after(samples.whole_season(), season: 999)
+  expect heading(tab) == "An uneasy truce" and tab.count(css(".display")) == 17
 }

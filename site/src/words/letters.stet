@@ -2,23 +2,22 @@
 import ../rules/exchange { Exchange, Queen }
 import ../rules/faults { Fault }
 import ../rules/gifts { Gift }
-import ../rules/palace { Palace }
 import ./courtesies
 import ./names { noun }
 
-// A letter mentions only this many of the gifts on display, and takes the latest.
+// A letter mentions only this many of the presents on display, and takes the latest.
 const gifts_mentioned = 3
 
 pub data Letter { thanks: Text, news: Text, farewell: Text }
 
 pub fn letter_from(writer: Queen, exchange: Exchange) -> Letter {
-  palace = exchange.palace_of(writer)
-  latest = palace.displays[max(palace.displays.size - gifts_mentioned, 0)..]
+  presents = exchange.presents_shown_by(writer)
+  latest = presents[max(presents.size - gifts_mentioned, 0)..]
   thanks = latest.map(display => courtesies.thanks(display.gift)).join(" ")
   match exchange.phase {
     :lost(gift) if exchange.turn == writer => Letter {
       thanks,
-      news: regrets(palace, gift),
+      news: regrets(exchange, gift),
       farewell: "With all the affection that you deserve,",
     }
     :lost(gift) => Letter {
@@ -39,15 +38,18 @@ fn condolences(gift: Gift) -> Text {
 }
 
 // The loser blames whatever spoiled her nearest miss.
-fn regrets(palace: Palace, gift: Gift) -> Text {
-  nearest = faults.findings(palace, gift)[0].fault
-  "As for the {noun(gift)}, {excuse(nearest)}. I shall never forget this kindness, and nor will my army."
+fn regrets(exchange: Exchange, gift: Gift) -> Text {
+  nearest = faults.findings(exchange.palace_of(exchange.turn), gift)[0].fault
+  reason = excuse(nearest, exchange.deal.heirloom() is not none)
+  "As for the {noun(gift)}, {reason}. I shall never forget this kindness, and nor will my army."
 }
 
-table excuse(fault: Fault) -> Str {
-  :path             => "my guests are not accustomed to climbing over the furniture"
-  :noise            => "there has been an unpleasantness about the noise"
-  :appetite         => "I cannot have your presents eating one another"
-  :room             => "the one spot that would do is taken up by your earlier generosity"
-  :overlap or :wall => "my architect did not foresee your taste, and has been spoken to"
+// The heirloom may be the eater or the eaten, and it's nobody's present.
+table excuse(fault: Fault, has_heirloom: Bool) -> Str {
+  :path             | _     => "my guests are not accustomed to climbing over the furniture"
+  :noise            | _     => "there has been an unpleasantness about the noise"
+  :appetite         | true  => "I cannot have my treasures eating one another"
+  :appetite         | false => "I cannot have your presents eating one another"
+  :room             | _     => "the one spot that would do is taken up by your earlier generosity"
+  :overlap or :wall | _     => "my architect did not foresee your taste, and has been spoken to"
 }
