@@ -6,6 +6,7 @@ import ../rules/exchange { Move, Queen }
 import ../rules/plans { Plan }
 import ../rules/record { Record }
 import ../rules/rival { Rival }
+import ../rules/seasons { Season }
 
 var first_match = Record(:summer, :careless, new_seed())
 live saved = storage.slot("match", @first_match)
@@ -16,8 +17,8 @@ pub live exchange = @record.replay()
 fn new_seed() -> Int { Random.below(1_000_000) }
 
 // Returns false, and catches up, if that would end a match that this tab didn't know was under way.
-pub fn begin(plan: Plan, rival: Rival, first_sender: Queen) -> Bool {
-  fresh = Record(plan, rival, new_seed(), first_sender: first_sender)
+pub fn begin(plan: Plan, rival: Rival, season: Season?, first_sender: Queen) -> Bool {
+  fresh = Record(plan, rival, new_seed(), season: season, first_sender: first_sender)
   was_warned = @is_under_way
   @saved.change(it => if was_warned or not it.replay().is_under_way() { it = copy fresh })
   @record == fresh

@@ -7,6 +7,7 @@ import ../art/room { Door, Room }
 import ../rules/exchange { Queen }
 import ../rules/plans { Plan }
 import ../rules/rival { Rival }
+import ../rules/seasons { Season, last_season }
 import ../state/game
 import ../state/honors
 import ../words/names
@@ -15,9 +16,29 @@ pub view Invitation(on.close) {
   var rival = game.record.rival
   var plan = game.record.plan
   var first_sender = game.record.first_sender
+  var is_season = game.record.season is not none
+  var number: Text = game.record.season.map(season => "{season}") else ""
+  var was_refused = false
+
+  fn begin() {
+    season = if @is_season { read_season(@number) } else { none }
+    @was_refused = @is_season and season is none
+    if @was_refused { return Window.focus("season-number") }
+    if game.begin(@plan, @rival, season, @first_sender) { on.close() }
+  }
+
+  fn choose(is_wanted: Bool) {
+    @is_season = is_wanted
+    @was_refused = false
+  }
+
+  fn draw() {
+    @number = "{draw_season(read_season(@number) else game.record.season)}"
+    choose(true)
+  }
 
   <Dialog class="invitation" aria-label="A new match" on.close={on.close()}>
-    <form on.submit={if game.begin(@plan, @rival, @first_sender) { on.close() }}>
+    <form on.submit={begin()}>
       <h2>"A new match"</h2>
       <div class="options" role="radiogroup" aria-label="Rival">
         for option in Rival.all { <RivalOption rival={option} chosen={edit @rival}/> }
@@ -27,10 +48,36 @@ pub view Invitation(on.close) {
           <PlanOption plan={option} rival={@rival} chosen={edit @plan}/>
         }
       </div>
+      <div class="options" role="radiogroup" aria-label="Classic or a season">
+        <Choice group="game" is_chosen={not @is_season} on.choose={choose(false)}>"Classic"</Choice>
+        <Choice group="game" is_chosen={@is_season} on.choose={choose(true)}>"Season"</Choice>
+        <div class="numbering">
+          <input
+            id="season-number"
+            aria-label="Season number"
+            aria-invalid={@was_refused}
+            inputmode="numeric"
+            autocomplete="off"
+            placeholder="1 to {last_season}"
+            value={edit @number}
+            on.input={choose(true)}
+          />
+          <button type="button" on.click={draw()}>"Draw"</button>
+        </div>
+      </div>
+      if @was_refused {
+        <p class="mistake" role="alert">"A season is a whole number from 1 to {last_season}."</p>
+      }
       <div class="options" role="radiogroup" aria-label="Who sends first">
-        <b class="question">"Who sends first"</b>
-        <SenderOption queen={:rival} chosen={edit @first_sender}/>
-        <SenderOption queen={:you} chosen={edit @first_sender}/>
+        for queen in [Queen.rival, Queen.you] {
+          <Choice
+            group="sender"
+            is_chosen={@first_sender == queen}
+            on.choose={@first_sender = queen}
+          >
+            if queen == :you { "You send first" } else { "She sends first" }
+          </Choice>
+        }
       </div>
       <footer>
         if game.is_under_way {
@@ -41,6 +88,15 @@ pub view Invitation(on.close) {
       </footer>
     </form>
   </Dialog>
+}
+
+fn read_season(typed: Str) -> Season? { Season.of(try typed.trim().to_int()) }
+
+fn draw_season(other_than: Season?) -> Season {
+  loop {
+    drawn = 1 + Random.below(last_season)
+    if drawn != other_than { return drawn }
+  }
 }
 
 view RivalOption(rival: Rival, edit chosen: Rival) {
@@ -79,11 +135,9 @@ view PlanOption(plan: Plan, rival: Rival, edit chosen: Plan) {
   </label>
 }
 
-view SenderOption(queen: Queen, edit chosen: Queen) {
+view Choice(group: Literal, is_chosen: Bool, children: view(), on.choose) {
   <label>
-    <input type="radio" name="first-sender" checked={@chosen == queen} on.change={@chosen = queen}/>
-    <b>
-      if queen == :you { "You send first" } else { "She sends first" }
-    </b>
+    <input type="radio" name={group} checked={is_chosen} on.change={on.choose()}/>
+    <b>children()</b>
   </label>
 }

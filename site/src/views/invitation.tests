@@ -2,7 +2,7 @@ import test_tabs { css, open_tab, wait }
 
 import ../rules/samples { put }
 import ../steps {
-  begin_match, heading, held, is_warned, open_after, place_giraffe, press_keys, send,
+  begin_match, cards_saying, heading, held, is_warned, open_after, place_giraffe, press_keys, send,
 }
 
 with test_tabs
@@ -107,4 +107,83 @@ test "New match opens on who sent first, which a reload and another tab both kno
   send(tab, "Tapestry")
   wait(3s)
   expect heading(other) == "She has sent you a giraffe"
+}
+
+fn begin_season(tab: test_tabs.BrowserTab, number: Str, choices: [Str]) {
+  tab.click("New match")
+  for choice in choices { tab.click(choice) }
+  tab.type("Season number", number)
+  tab.click("Begin")
+}
+
+test "a season starts fairly, and a friend gets the same deal against any rival" {
+  set_time_limit(120s)
+  (tab, friend) = (open_tab("/"), open_tab("/", browser: "friend"))
+  begin_season(tab, "7", ["Winter Palace", "Philippa", "You send first"])
+  counts = tab.texts(css(".entry .you")).filter_map(count => count.to_int())
+  expect counts.size == 15 and counts.all(count => count >= 3)
+  expect tab.texts(css(".entry .rival")) == tab.texts(css(".entry .you"))
+  expect not is_warned(tab) and not tab.is_visible("Place again")
+
+  begin_season(friend, "7", ["Winter Palace", "Brunhilde"])
+  for page in [tab, friend] {
+    expect page.is_visible("Season 7") and cards_saying(page, "heirloom") == ["Peacock"]
+    expect cards_saying(page, "sold out") == ["Harp", "Orange tree", "Portrait", "Parrot"]
+    for floor in ["you", "rival"] {
+      expect page.name_of(css("#floor-{floor} .display")) == "Peacock at column 8, row 2"
+    }
+  }
+
+  [opening] = cards_saying(friend, "sent to you") else panic("she has sent one gift")
+  expect tab.texts(css(".entry:not(.gone) .caption")).find(opening) is some(card)
+    and counts[card] == counts.min()
+  expect not is_warned(friend)
+}
+
+test "anything but a season's number gets a message, and leaves the match alone" {
+  set_time_limit(120s)
+  message = "A season is a whole number from 1 to 999."
+  tab = open_after(samples.eve_of_victory())
+  before = tab.stored(:local, "match")
+  for target in ["New match", "Season"] { tab.click(target) }
+  for typed in ["0", "1000", "-3", "2.5", "abc", "", "7 7", "99999999999999999999"] {
+    tab.type("Season number", typed)
+    expect not tab.is_visible(message)
+    tab.click("Begin")
+    expect tab.is_visible(message) and tab.stored(:local, "match") == before
+  }
+
+  tab.click("Classic")
+  expect not tab.is_visible(message)
+  tab.click("Begin")
+  expect heading(tab) == "She has sent you a giraffe" and tab.count(css(".season")) == 0
+}
+
+test "the first and last seasons begin, and New match then opens on them" {
+  set_time_limit(120s)
+  (typed, number) = each(("1", "1"), ("999", "999"), (" 042 ", "42"))
+  (tab, other) = (open_tab("/"), open_tab("/"))
+  begin_season(tab, typed, [])
+  tab.reload()
+  expect tab.is_visible("Season {number}") and other.is_visible("Season {number}")
+  tab.click("New match")
+  expect tab.is_checked("Season") and tab.value("Season number") == number
+}
+
+test "Draw chooses a season, and a different one each time" {
+  tab = open_tab("/")
+  tab.click("New match")
+  expect tab.is_checked("Classic")
+  tab.click("Draw")
+  first = tab.value("Season number")
+  tab.click("Draw")
+  second = tab.value("Season number")
+  expect read_season(first) is not none and second != first
+  tab.click("Begin")
+  expect tab.is_visible("Season {second}")
+}
+
+test "any season can be drawn, except the one that you have" {
+  drawn = Set.of(List.filled_by(30_000, _ => draw_season(7)))
+  expect drawn.size == 998 and not drawn.has(7)
 }
