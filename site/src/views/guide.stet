@@ -16,13 +16,6 @@ pub view Guide(on.close) {
       <b>"The first queen with no acceptable place for her present loses."</b>
     </p>
     <Demands/>
-    <p id="seasons">
-      <b>"Seasons. "</b>
-      "New match offers Classic, with all twenty gifts, or a season from 1 to 999. In a season, one "
-      "gift is the heirloom, which stands in both palaces from the start, never moves, and has its "
-      "demands and habits like any other. Four are sold out, and only the other fifteen can be sent. "
-      "The same number and floor plan always give the same deal, so a friend can play it too."
-    </p>
     <div class="advice">
       <div>
         <p>
@@ -33,11 +26,22 @@ pub view Guide(on.close) {
         <p>
           "She always sends the gift that you have fewest places for. You can get rid of it first, by sending it to her."
         </p>
+        <Seasons/>
       </div>
       <shortcuts.Sheet commands={keys.all}/>
     </div>
     <button class="primary" on.click={on.close()}>"Very well"</button>
   </Dialog>
+}
+
+view Seasons() {
+  <p id="seasons">
+    <b>"Seasons. "</b>
+    "New match offers Classic, with all twenty gifts, or a season from 1 to 999. In a season, one "
+    "gift is the heirloom, which stands in both palaces from the start, never moves, and has its "
+    "demands and habits like any other. Four are sold out, and only the other fifteen can be sent. "
+    "The same number and floor plan always give the same deal, so a friend can play it too."
+  </p>
 }
 
 view Demands() {
