@@ -100,7 +100,7 @@ view Fire() {
 }
 
 pub view Door(plan: Plan) {
-  <g transform="translate({middle(plan.doorway())})">
+  <g class="door" transform="translate({middle(plan.doorway())})">
     <rect x="-17" y="19" width="34" height="15" fill="#f4ead2"/>
     <path fill="#b02b3f" stroke={gold} stroke-width="1.5" d="M-13 35V0a13 13 0 0 1 26 0V35"/>
     <path fill={gold} d="M-6 26l-2-10 5 4 3-6 3 6 5-4-2 10z"/>

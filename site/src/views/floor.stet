@@ -49,18 +49,18 @@ pub view Floor(queen: Queen) {
     <Room plan={@palace.plan}/>
     if @is_active and aim.gift is some(gift) { <NoGoAreas palace={@palace} gift={gift}/> }
     <Carpet palace={if queen == :you { aim.preview } else { @palace }}/>
-    <Door plan={@palace.plan}/>
     for display in @palace.displays key display.gift {
       <Display
         display={display}
         is_objecting={@is_active and aim.has_moved and aim.objection?.subject() == display.gift}
       />
     }
-    if @is_active and aim.attempt is some(attempt) {
-      if advice.is_on {
-        <Hints palace={@palace} gift={attempt.gift} rotation={attempt.rotation}/>
-      }
-      <Held attempt={attempt}/>
+    if @is_active and aim.attempt is some(attempt) { <Held attempt={attempt}/> }
+
+    // These come last, so that the present can't hide them.
+    <Door plan={@palace.plan}/>
+    if @is_active and advice.is_on and aim.attempt is some(attempt) {
+      <Hints palace={@palace} gift={attempt.gift} rotation={attempt.rotation}/>
     }
   </svg>
 }

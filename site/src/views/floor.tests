@@ -147,3 +147,11 @@ test "a refusal names the heirloom, and Place again leaves it where it stands" {
   expect tab.name_of(css("#floor-rival .display")) == heirloom
   expect tab.is_visible("Season 999")
 }
+
+// In SVG, what comes later is drawn on top.
+test "the door and every dot are drawn over the waiting present" {
+  tab = open_tab("/")
+  expect tab.count(css(".waiting ~ .door")) == 1
+  expect tab.count(css(".waiting ~ g .fits")) == 3
+    and tab.count(css(".waiting ~ g .fits-if-turned")) == 4
+}

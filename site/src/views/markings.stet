@@ -1,4 +1,4 @@
-// What's drawn on a floor, under the gifts.
+// What's drawn on a floor, apart from the room and the gifts.
 import ../art/room
 import ../rules/gifts { Gift }
 import ../rules/grid { Rotation, Square }
