@@ -59,7 +59,7 @@ pub fn eve_of_victory() -> List<Move> {
   ])
 }
 
-// Season 999 has the portrait in the bottom left corner, and has sold out of the orange tree, the
+// Season 999 has the portrait just below the hearth, and has sold out of the orange tree, the
 // crocodile, the cannon and the cake. These are its other fifteen.
 pub fn whole_season() -> List<Move> {
   exchanging([

@@ -3,10 +3,12 @@ import ./gifts { Gift, Habit }
 import ./grid { Square }
 import ./palace { Palace }
 import ./paths
+import ./placement { Placement }
 
-// For each gift, a shortest walk from the door, whose last step is onto the gift.
-pub fn walks(palace: Palace) -> List<List<Square>> {
-  open = paths.reachable(palace.plan, palace.displays)
+// For each gift, a shortest walk from the door, whose last step is onto the gift. A gift that the
+// obstacles cut off has none.
+pub fn walks(palace: Palace, obstacles: [Placement] = []) -> List<List<Square>> {
+  open = paths.reachable(palace.plan, palace.displays + obstacles)
   var found: List<List<Square>> = [[palace.plan.doorway()]], seen = Set.of([palace.plan.doorway()])
   var explored = 0
   while explored < found.size {
@@ -30,6 +32,19 @@ pub fn bare_squares(palace: Palace) -> List<Square> {
     square => palace.plan.is_floor(square)
       and not palace.displays.any(display => display.covers(square))
   )
+}
+
+// The floor that would still be bare with the obstacle in place, and that nobody could walk to.
+pub fn cut_off(palace: Palace, obstacle: Placement) -> List<Square> {
+  spec together = palace.displays + [obstacle]
+  claim every square: Square {
+    result.has(square)
+      == (paths.is_bare_floor(palace.plan, together, square)
+        and not paths.can_walk_to(palace.plan, together, square))
+  }
+
+  open = paths.reachable(palace.plan, palace.displays + [obstacle])
+  bare_squares(palace).filter(square => not obstacle.covers(square) and not open.has(square))
 }
 
 // The bare squares that a gift has to keep off because of this habit, whether it's the gift's own

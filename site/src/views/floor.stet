@@ -9,11 +9,12 @@ import ../state/aim
 import ../state/game
 import ../words/demands
 import ../words/names
-import ./markings { Carpet, Hints, NoGoAreas }
+import ./markings { Carpet, CutOffFloor, Hints, NoGoAreas }
 
 pub view Floor(queen: Queen) {
   live palace = game.exchange.palace_of(queen)
   live is_active = aim.gift is not none and game.exchange.turn == queen
+  live obstacle = if @is_active { aim.obstacle } else { none }
 
   // A mouse shows where the present would go before it clicks. A finger can't, so it only moves it.
   var click_places = false
@@ -48,7 +49,8 @@ pub view Floor(queen: Queen) {
   >
     <Room plan={@palace.plan}/>
     if @is_active and aim.gift is some(gift) { <NoGoAreas palace={@palace} gift={gift}/> }
-    <Carpet palace={if queen == :you { aim.preview } else { @palace }}/>
+    if @obstacle is some(obstacle) { <CutOffFloor palace={@palace} obstacle={obstacle}/> }
+    <Carpet palace={if queen == :you { aim.preview } else { @palace }} obstacle={@obstacle}/>
     for display in @palace.displays key display.gift {
       <Display
         display={display}

@@ -155,3 +155,61 @@ test "the door and every dot are drawn over the waiting present" {
   expect tab.count(css(".waiting ~ g .fits")) == 3
     and tab.count(css(".waiting ~ g .fits-if-turned")) == 4
 }
+
+fn carpet(tab: test_tabs.BrowserTab, queen: Str) -> Text {
+  tab.attribute(css("#floor-{queen} .carpet"), "d") else panic("every floor has a carpet")
+}
+
+// The floor has 61 squares, of which the giraffe and the gondola take six each.
+test "a present that covers the door cuts off all the bare floor, and the carpet goes" {
+  tab = open_tab("/")
+  tab.store(:local, "match", samples.saved_before_seasons)
+  tab.reload()
+  (yours, hers) = (carpet(tab, "you"), carpet(tab, "rival"))
+  expect yours != "" and tab.count(css(".cut-off")) == 0
+
+  tab.press("right")
+  expect held(tab) == "Holding: Gondola at column 6, row 7"
+  expect status(tab) == "The gondola would block the door."
+  expect tab.count(css("#floor-you .cut-off")) == 49 and carpet(tab, "you") == ""
+  expect tab.count(css("#floor-rival .cut-off")) == 0 and carpet(tab, "rival") == hers
+
+  tab.press("right")
+  expect tab.count(css(".accepted")) == 1 and tab.count(css(".cut-off")) == 0
+  expect carpet(tab, "you").starts_with(yours)
+}
+
+// The heirloom is just below the hearth. The python covers its top, and the poet would close off
+// the two bare squares beside it.
+test "only the floor that's cut off is marked, and the carpet still runs to the other gifts" {
+  moves =
+    exchanging([put(:python, 2, 4), put(:tapestry, 3, 0), put(:cheese, 7, 5), put(:clock, 8, 1)])
+  tab = open_after(moves + [:send(:poet)], season: 999)
+  press_keys(tab, "left left")
+  expect status(tab) == "There would be no path to the portrait."
+    and tab.count(css(".cut-off")) == 2
+  for point in ["20 260", "100 220"] {
+    expect tab.count(css(".cut-off[transform='translate({point})']")) == 1
+  }
+
+  expect carpet(tab, "you") == "M180 260L180 220L180 180M180 260L180 220L220 220L260 220"
+  tab.press("up")
+  expect status(tab) == "The portrait is in the way." and tab.count(css(".cut-off")) == 0
+}
+
+// She has walled off all but eight of her 46 bare squares, and the cheese would take three more.
+test "after her defeat, the floor that's cut off is marked in her palace, for that reason alone" {
+  moves = exchanging([
+    put(:giraffe, 3, 2, rotation: :quarter),
+    put(:organ, 6, 6, rotation: :half),
+    put(:python, 2, 4),
+    put(:elephant, 3, 4, rotation: :half),
+    put(:parrot, 3, 0, rotation: :quarter),
+  ])
+  tab = open_after(moves + [:send(:cheese)], season: 999)
+  tab.click(css(".reason.path"))
+  expect tab.count(css("#floor-rival .cut-off")) == 35
+    and tab.count(css("#floor-you .cut-off")) == 0
+  tab.click(css(".reason.appetite"))
+  expect tab.count(css(".cut-off")) == 0
+}

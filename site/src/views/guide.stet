@@ -48,7 +48,7 @@ view Demands() {
   <dl>
     <dt><PathEmblem/>"A path"</dt>
     <dd>
-      "Guests must be able to walk from the door to a side of every gift. No step is diagonal. You may cover the carpet if it can go another way."
+      "Guests must be able to walk from the door to a side of every gift. No step is diagonal. You may cover the carpet if it can go another way. Red stripes mark the floor that would be cut off."
     </dd>
     <dt><DemandEmblem demand={:wall}/>"A wall"</dt>
     <dd>

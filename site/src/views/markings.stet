@@ -3,11 +3,13 @@ import ../art/room
 import ../rules/gifts { Gift }
 import ../rules/grid { Rotation, Square }
 import ../rules/palace { Palace }
+import ../rules/placement { Placement }
 import ../rules/survey
 
 // A red carpet from the door to every gift. It's relaid whenever something is put on it.
-pub view Carpet(palace: Palace) {
-  live route = survey.walks(palace).map(walk => line_through(walk)).join("")
+pub view Carpet(palace: Palace, obstacle: Placement?) {
+  live obstacles: List<Placement> = if obstacle is some(held) { [held] } else { [] }
+  live route = survey.walks(palace, obstacles: @obstacles).map(walk => line_through(walk)).join("")
 
   <g fill="none" stroke-linejoin="round">
     <path class="carpet" d={@route} stroke="#d9a63c" stroke-width="12"/>
@@ -16,6 +18,16 @@ pub view Carpet(palace: Palace) {
 }
 
 fn line_through(walk: [Square]) -> Text { "M{walk.map(square => room.middle(square)).join("L")}" }
+
+// Red stripes, on the bare floor that guests couldn't reach if the obstacle stayed where it is.
+pub view CutOffFloor(palace: Palace, obstacle: Placement) {
+  for square in survey.cut_off(palace, obstacle) key room.middle(square) {
+    <g class="cut-off" transform="translate({room.middle(square)})">
+      <rect x="-20" y="-20" width="40" height="40" fill="#35211a" opacity="0.25"/>
+      <path d="M-20 0L0-20M-20 20L20-20M0 20L20 0" stroke="#c01f2c" stroke-width="2" opacity="0.6"/>
+    </g>
+  }
+}
 
 // Notes and forks, on the squares where the gift would be too close to another.
 pub view NoGoAreas(palace: Palace, gift: Gift) {
