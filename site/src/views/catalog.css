@@ -50,6 +50,11 @@ header label { width: auto; margin-left: auto; color: var(--paper); font-size: 0
 .nowhere { box-shadow: 0 0 0 2px var(--gold); animation: alarm 700ms infinite alternate }
 @keyframes alarm { to { scale: 1.2 } }
 
+/* A picture stays between the emblems and the counts. */
+@media (width >= 76rem) {
+  .entry :global(.gift-picture) { padding-inline: 1.7rem }
+}
+
 @media (width < 76rem) {
   .entry { padding-top: 1.1rem; font-size: 0.85rem }
   .emblems { grid-auto-flow: column }
