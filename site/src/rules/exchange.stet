@@ -107,7 +107,12 @@ pub spec fn Exchange.situation(self) -> Situation {
 
 pub fn Exchange.new(plan: Plan, season: Season? = none, first_sender: Queen = :rival) -> Exchange {
   claim result.situation() == protocol.start(Deal(plan, season), first_sender)
+
+  // Every season starts fairly.
   claim identical(result.yours, result.hers)
+  claim every gift: Gift {
+    if season is not none and result.is_in_catalog(gift) { result.yours.places_for(gift).size >= 3 }
+  }
 
   deal = Deal(plan, season)
   Exchange {
@@ -126,10 +131,13 @@ pub fn Exchange.palace_of(self, queen: Queen) -> read Palace {
 }
 
 // What the queen has been sent and has put on display, which leaves out the heirloom.
-pub fn Exchange.presents_shown_by(self, queen: Queen) -> [Placement] {
-  claim every display in result { @sent.has(display.gift) }
+pub fn Exchange.presents_shown_by(self, queen: Queen) -> List<Placement> {
+  claim every display: Placement {
+    result.has(display)
+      == (@palace_of(queen).displays.has(display) and @deal.heirloom()?.gift != display.gift)
+  }
 
-  @palace_of(queen).displays[@deal.palace.displays.size..]
+  @palace_of(queen).displays.filter(display => @sent.has(display.gift))
 }
 
 // Whether you have something to lose by starting again, having placed or sent a gift.

@@ -42,7 +42,12 @@ pub live objection: Objection? = if @attempt is some(attempt) {
 
 // The present, while the desk says that it's refused for want of a path. One that's only waiting at
 // the door hasn't been refused, unless the match is lost.
-pub live obstacle: Placement? = if (@has_moved or game.is_over) and @objection.map(faults.fault_of) == :path { @attempt } else { none }
+pub live obstacle: Placement? = if (@has_moved or game.is_over)
+    and @objection.map(faults.fault_of) == :path {
+  @attempt
+} else {
+  none
+}
 
 pub fn point_at(square: Square) {
   @target = square
