@@ -78,6 +78,28 @@ test "a whole match can be played by following the dots" {
   expect placed >= 2 and tab.is_visible("All 252 positions and rotations fail:")
 }
 
+test "a whole season can be played, with you sending first" {
+  set_time_limit(300s)
+  tab = open_after([], plan: :folly, rival: :merciless, season: 999, first_sender: :you)
+  heirloom = tab.name_of(css("#floor-you .display"))
+  var placed = 0
+  loop {
+    steps.send(tab, tab.texts(css(".entry:not(.gone) .caption"))[0])
+    wait(3s)
+    if tab.count(css(".letter")) > 0 { break }
+    for _ in 0..3 {
+      if tab.count(css(".fits")) == 0 { tab.press("r") }
+    }
+
+    click_first_dot(tab)
+    placed += 1
+    expect tab.count(css("#floor-you .display")) == 1 + placed
+  }
+
+  expect placed >= 2 and tab.is_visible("All 252 positions and rotations fail:")
+  expect tab.count(css(".display[aria-label='{heirloom}']")) == 2 and tab.is_visible("Season 999")
+}
+
 fn click_first_dot(tab: test_tabs.BrowserTab) {
   transform = tab.attribute(css("circle:nth-child(1 of .fits)"), "transform") else ""
   point = transform.replace("translate(", "").replace(")", "").words().list()

@@ -210,3 +210,11 @@ test "a save with an impossible season is unreadable, so a Classic match begins"
   tab.reload()
   expect heading(tab) == "She has sent you a giraffe" and tab.count(css(".season")) == 0
 }
+
+test "a tab that missed your first gift warns before it ends that match" {
+  tab = open_after([], season: 999, first_sender: :you)
+  newer = Record { ..stored_match(tab), moves: [:send(:harp)] }
+  tab.store(:local, "match", json.encode(newer), is_heard: false)
+  steps.begin_match(tab, [])
+  expect stored_match(tab) == newer and tab.is_visible(warning)
+}

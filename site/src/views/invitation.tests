@@ -57,6 +57,14 @@ test "a victory is remembered for that rival and that palace, and a defeat isn't
   expect winner.count(css(".honor")) == 0
 }
 
+test "a victory in a season counts too, when you sent first" {
+  moves = samples.exchanging([put(:elephant, 4, 3, rotation: :quarter), put(:tapestry, 3, 0)])
+  tab = open_after(moves + [:send(:chandelier)], season: 999, first_sender: :you)
+  expect heading(tab) == "Triumph!" and not is_warned(tab)
+  for target in ["Play again", "Classic"] { tab.click(target) }
+  expect tab.count(css(".honor")) == 1 and tab.is_visible(css(".honor.summer"))
+}
+
 test "a truce isn't a victory" {
   tab = open_after(samples.whole_catalog())
   tab.click("Play again")
