@@ -45,7 +45,7 @@ In **Classic**, the palaces start empty and the catalog has all twenty gifts. A 
 - Four are *sold out*.
 - The other fifteen are the catalog. Only these can be sent, and the rivals consider only these. Each starts with at least three places in each palace.
 
-The deal depends only on the number and the floor plan, so a friend can play the same one. On each plan, no two numbers give the same deal, and every gift is the heirloom in some seasons and sold out in others.
+The deal depends only on the number and the floor plan, so a friend can play the same one. A number deals the same gifts on every plan, and only the heirloom's place differs. On each plan, no two numbers give the same deal, and every gift is the heirloom in some seasons and sold out in others.
 
 **New match** opens on the current match's choices. With a season chosen, anything but a whole number from 1 to 999 gets a message, and nothing begins. **Draw** picks a different number at random. A victory counts for its rival and floor plan, whatever the season and whoever sent first.
 
@@ -55,43 +55,50 @@ A saved match is its choices and a list of moves. Any move that's unlawful is pa
 
 All your tabs share one match. A move in a tab that has fallen behind only brings it up to date. A match is under way from when you've placed or sent something until it's over, and **Begin** ends such a match only once its warning has been shown.
 
-There's one limit: the match is kept in local storage, so a browser that's killed may lose its last moves and victories.
+**A limit:** the match is kept in local storage, so a browser that's killed may lose its last moves and victories.
 
 ## What's proved
 
-[etiquette.stet](site/src/rules/etiquette.stet) says what an acceptable palace is, and [protocol.stet](site/src/rules/protocol.stet) says which moves are lawful and what they do. These hold in every match, for calls that return. **Answers** says which are proved to return.
+[etiquette.stet](site/src/rules/etiquette.stet) says what an acceptable palace is, and [protocol.stet](site/src/rules/protocol.stet) says which moves are lawful and what they do. These hold in every match, Classic or a season, whoever sends first, for calls that return. **Answers** says which are proved to return.
 
 **Palaces**
 - Both palaces are always acceptable, and the present in hand is refused a place exactly when it would make its palace unacceptable.
 - A gift's places are exactly its acceptable positions and rotations, each listed once.
-- The search for paths finds exactly the squares that a guest could walk to.
+- The search for paths finds exactly the squares that a guest could walk to. The floor that's listed as cut off by a present is exactly the bare floor that a guest then couldn't.
 - The objection that the rules give to a placement is true of it.
 - A rotation turns a shape clockwise, and never stretches or flips it. A step crosses one side of a square. Every gift covers the square that it's held by, so no position off the grid could do.
 
+**Seasons**
+- Every number from 1 to 999 has a deal on every plan, with one heirloom and four other gifts sold out. Classic has neither.
+- A season starts with two identical, acceptable palaces, in which each gift in the catalog has at least three places.
+- The heirloom and the sold-out gifts are never sent. The heirloom stays where it was dealt in both palaces, with all that it demands, and taking back a placement never lifts it.
+
 **Matches**
 - A move is accepted exactly when it's lawful, and does just what protocol.stet says. None shifts or removes a gift that's on display. There's a lawful move exactly as long as the match isn't over.
-- No gift is sent twice. Every gift that has been sent is on display, apart from the one in hand, and nothing else is.
+- No gift is sent twice. Every gift that has been sent is on display, apart from the one in hand, and nothing else is but the heirloom.
 - The queen who is named as a gift's recipient is the one who holds or displays it. A gift that hasn't been sent has none.
 - A queen has lost exactly when her present fails on every square, in every rotation. There's a truce only if the catalog is empty.
 - The reasons for a defeat account for each of the 252 positions and rotations exactly once, under a reason that's true of it. No reason is empty or repeated.
 - On her turn, the rival always proposes a lawful move. No gift left in the catalog has fewer places in your palace than the one that she sends, or as few in yours and fewer in hers.
 
 **The list of moves**
-- A new match has the rival and the floor plan that it's given, and one move, in which she sends a gift that has the fewest places in an empty palace.
+- A new match has the rival, the floor plan, the season and the first sender that it's given. If that's you, it has no moves. If it's her, it has one, in which she sends a gift that has the fewest places of any in the catalog.
 - Replaying any list makes its lawful moves, in order, and no others.
 - Your move is added exactly when it's your turn and the move is lawful.
-- Your placement can be taken back exactly when you're choosing a gift. That puts the present back in your hands and changes nothing else in the match, whatever unlawful moves the list has.
+- Your placement can be taken back exactly when you're choosing a gift, unless it's the first of the match. That puts the present back in your hands and changes nothing else in the match, whatever unlawful moves the list has.
 
 **Answers**
-- The rules always finish, without a panic, when they judge a placement, list a gift's places, begin or replay a match, add or take back your move, choose the rival's move, or give the reasons for a defeat. That doesn't say how soon.
+- The rules always finish, without a panic, when they judge a placement, list a gift's places, deal a season, begin or replay a match, add or take back your move, choose the rival's move, or give the reasons for a defeat. That doesn't say how soon.
 
 ## What's only tested
 
-The proofs stop at the edge of site/src/rules, leave out its survey.stet, and wouldn't notice a different catalog or floor plan.
+The proofs stop at the edge of site/src/rules, leave out the carpet and the marks of noise and hunger in its survey.stet, and wouldn't notice a different catalog or floor plan.
 
 - What the proofs take as given: each gift's shape, top row, demands and habits, how far a habit reaches and whom it offends, the floor plans and their walls, and where a turned shape lands on the floor.
+- That no two numbers give the same deal, that every gift is the heirloom in some seasons and sold out in others, and that no deal has changed since seasons came in. The tests try all 999 numbers on all three plans.
+- Reading and drawing a season's number, reading old saves, and when a match counts as under way.
 - That the rest of the page never panics, which includes the carpet, the letters and the pictures.
-- That the page asks the rules the right question, and shows their answer. That includes the wording of objections and reasons, the counts and dots, the carpet and the other marks on a floor, the squares that a gift is drawn on, the slider through a defeat, and the letters. No test checks that a drawing looks like its gift.
+- That the page asks the rules the right question, and shows their answer. That includes the wording of objections and reasons, the counts and dots, the cards, the carpet and the other marks on a floor, when floor is shown as cut off, the squares that a gift is drawn on, the slider through a defeat, and the letters. No test checks that a drawing looks like its gift.
 - Which reason is given for a placement that has several faults, and the order of the reasons.
 - The mouse, touch, keys and buttons, keeping the match and your victories in the browser, playing in two tabs, and fitting a dozen windows, from a small phone's to a laptop's.
 - That the better rivals place their gifts better, which is checked in two positions.
@@ -102,10 +109,10 @@ No rule of the game is left to a check at run time. Saved text is checked as it'
 
 | In site/src | |
 |-|-|
-| rules/ | The game and the rival, as plain functions with their claims |
+| rules/ | The game, the seasons and the rival, as plain functions with their claims |
 | state/ | The page's vars: the saved match, where you're aiming, and the advice |
 | views/ | The parts of the page, each with its styles |
 | art/ | The gifts, the rooms and the queens, in SVG |
 | words/ | Names, explanations and insults |
 
-The page uses Stet's look, icons, dialogs, tooltips and shortcuts. It leaves out extra/data_table, since the catalog is a set of pictures to choose from, and the reasons for a defeat are a few buttons in a fixed order. It has no toasts, since each message belongs on the desk, beside the present. It doesn't need extra/undo, since the one step that can be taken back is just the last lawful move.
+The page uses Stet's look, icons, dialogs, tooltips and shortcuts. It leaves out extra/data_table, since the catalog is a set of pictures to choose from, and the reasons for a defeat are a few buttons in a fixed order. It has no toasts, since each message belongs on the desk, beside the present, or beside the field that it's about. It doesn't need extra/undo, since the one step that can be taken back is just the last lawful move.
