@@ -19,7 +19,7 @@ It's written in Stet, whose pages are experimental. It has been tried only in Ch
 - Each gift in the catalog is sent once at most, and none can be refused.
 - A queen loses only when every position and rotation of her new present fails.
 - A *place* is a position and a rotation, so two rotations on the same squares are two places. In a corner the portrait can back onto either wall, which gives it 24 places in the empty Summer Palace, on 20 different sets of squares.
-- The rival always sends the most troublesome gift, which is the one that has the fewest places in your palace. If several tie, she sends the one that has the fewest in hers. She looks no further ahead than that.
+- The rival always sends the most troublesome gift, which is the one that has the fewest places in your palace. If several tie, she sends the one that has the fewest in hers. In choosing a gift, she looks no further ahead than that.
 
 | Demand or habit | Gifts |
 |-|-|
