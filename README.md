@@ -2,7 +2,7 @@
 
 A game in a web page. You and a rival queen exchange awkward presents, all of which must be displayed, until one palace has no acceptable place for the latest. Then the footmen show why, and the thank-you letters go out.
 
-Each turn, move your present over your palace and click to put it down. Right-click or press R to turn it. The arrow keys move it too, and Enter then puts it down. A finger works as well. Then choose something from the catalog, and send it back. The numbers on each gift count its places in each palace, and you can switch that advice off. **New match** offers three rivals and three floor plans, Classic or a numbered season, and who sends first. The match and your victories are kept in the browser.
+Each turn, move your present over your palace and click to put it down. Right-click or press R to turn it. The arrow keys move it too, and Enter then puts it down. A finger works as well. Then choose something from the catalog, and send it back. The numbers on each gift count its places in each palace, and you can switch that advice off. **New match** offers three rivals and three floor plans, Classic or a numbered season, and who sends first. **Copy link** gives you a link that opens the same match for a friend. The match and your victories are kept in the browser.
 
 It's written in Stet, whose pages are experimental. It has been tried only in Chromium. These commands need Node 22.15 or later.
 
@@ -49,11 +49,30 @@ The deal depends only on the number and the floor plan, so a friend can play the
 
 **New match** opens on the current match's choices. With a season chosen, anything but a whole number from 1 to 999 gets a message, and nothing begins. **Draw** picks a different number at random. A victory counts for its rival and floor plan, whatever the season and whoever sent first.
 
+### Links
+
+**Copy link** works at every stage, and changes nothing in the match. If the browser refuses to copy, the page shows the link instead. It's the page's own address, followed by the match's four choices and nothing else:
+
+    ?season=7&plan=winter&rival=brunhilde&first=you
+
+| Part | Values |
+|-|-|
+| `season` | 1 to 999, read as New match reads it, or `classic` |
+| `plan` | `summer`, `winter` or `folly` |
+| `rival` | `philippa`, `hortensia` or `brunhilde` |
+| `first` | `her`, or `you` for whoever opens the link |
+
+- Opening a link begins that match, and your victories stay. It carries no moves, and the rival needn't arrange her palace the same way twice.
+- If a match is under way, the page warns you first, as New match does, and you can keep it. That's so even if it has the link's own choices.
+- The parts may come in any order, and parts with other names are ignored. An address with none of the four isn't a link.
+- If one of the four is missing, repeated or has any other value, even a word in capitals, the page says that the link can't be read. Nothing that's saved changes.
+- Once a link has been opened, declined or found unreadable, it leaves the address bar, so a reload goes on with your match.
+
 ### Saving
 
 A saved match is its choices and a list of moves. Any move that's unlawful is passed over, such as one that sends a gift from outside the catalog. A save with an impossible season is unreadable. A first visit, and a match that was saved before there were seasons, is Classic with her sending first. **Place again** drops your last placement, along with whatever was passed over after it, and never lifts the heirloom.
 
-All your tabs share one match. A move in a tab that has fallen behind only brings it up to date. A match is under way from when you've placed or sent something until it's over, and **Begin** ends such a match only once its warning has been shown.
+All your tabs share one match. A move in a tab that has fallen behind only brings it up to date. A match is under way from when you've placed or sent something until it's over, and neither **Begin** nor a link ends such a match until its warning has been shown.
 
 **A limit:** the match is kept in local storage, so a browser that's killed may lose its last moves and victories.
 
