@@ -11,6 +11,9 @@ import ./plans { Plan }
 pub const last_season = 999
 pub type Season = Int where 1 <= it <= last_season
 
+// A season's number, as it's typed in New match or written in a link.
+pub fn read_season(typed: Str) -> Season? { Season.of(try typed.trim().to_int()) }
+
 const gifts_sold_out = 4
 
 // Both queens start with this palace, which has the heirloom in it if there is one.

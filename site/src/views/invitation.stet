@@ -7,7 +7,7 @@ import ../art/room { Door, Room }
 import ../rules/exchange { Queen }
 import ../rules/plans { Plan }
 import ../rules/rival { Rival }
-import ../rules/seasons { Season, last_season }
+import ../rules/seasons { Season, last_season, read_season }
 import ../state/game
 import ../state/honors
 import ../words/names
@@ -89,8 +89,6 @@ pub view Invitation(on.close) {
     </form>
   </Dialog>
 }
-
-fn read_season(typed: Str) -> Season? { Season.of(try typed.trim().to_int()) }
 
 fn draw_season(other_than: Season?) -> Season {
   loop {

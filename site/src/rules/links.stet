@@ -1,0 +1,62 @@
+// A match's four choices, as the query of a link. People keep links, so no word here may change.
+import url { Param }
+
+import ./exchange { Queen }
+import ./plans { Plan }
+import ./rival { Rival }
+import ./seasons { Season }
+
+pub data Choices { season: Season?, plan: Plan, rival: Rival, first_sender: Queen }
+
+// What an address's query asks for.
+pub type Reading = no_link | unreadable | link(Choices)
+
+table rival_word(rival: Rival) -> Str {
+  :careless  => "philippa"
+  :shrewd    => "hortensia"
+  :merciless => "brunhilde"
+}
+
+table sender_word(queen: Queen) -> Str {
+  :rival => "her"
+  :you   => "you"
+}
+
+fn season_word(season: Season?) -> Text {
+  if season is some(number) { "{number}" } else { "classic" }
+}
+
+// What follows the link's question mark.
+pub fn Choices.query(self) -> Text {
+  url.build_query([
+    Param { name: "season", value: season_word(@season) },
+    Param { name: "plan", value: @plan.name },
+    Param { name: "rival", value: rival_word(@rival) },
+    Param { name: "first", value: sender_word(@first_sender) },
+  ])
+}
+
+pub fn read(query: Str) -> Reading {
+  parts = url.parse_query(query)
+  if not parts.any(part => part.name is "season" | "plan" | "rival" | "first") { return :no_link }
+  if choices_in(parts) is some(choices) { :link(choices) } else { :unreadable }
+}
+
+fn choices_in(parts: [Param]) -> Choices? {
+  season = try only_value(parts, "season")
+  plan = try only_value(parts, "plan")
+  rival = try only_value(parts, "rival")
+  first = try only_value(parts, "first")
+  Choices {
+    season: if season == "classic" { none } else { try seasons.read_season(season) },
+    plan: try Plan.from_name(plan),
+    rival: try Rival.all.first_where(option => rival_word(option) == rival),
+    first_sender: try Queen.all.first_where(queen => sender_word(queen) == first),
+  }
+}
+
+// This is none if the part is missing or repeated.
+fn only_value(parts: [Param], name: Str) -> Text? {
+  [part] = parts.filter(part => part.name == name) else return none
+  part.value
+}
