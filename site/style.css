@@ -45,6 +45,14 @@ body {
 
 dialog h2 { margin: 0; color: var(--hers); font-size: 1.6rem; font-style: italic; font-weight: normal }
 
+/* At the bottom, a toast would cover the catalog, or the desk's buttons on a phone. */
+.toasts { --toasts-inset: 3rem 1rem auto auto }
+.toast { background: var(--paper); color: var(--ink) }
+
+@media (width < 62rem) {
+  .toasts { --toasts-inset: 0 0.5rem auto auto }
+}
+
 @media (prefers-reduced-motion: reduce) {
   :root { scroll-behavior: auto }
   *, ::before, ::after { animation: none !important; transition: none !important }

@@ -12,8 +12,19 @@ hgroup { display: flex; flex-flow: row wrap; align-items: baseline; gap: 0 1rem 
 h1 { margin: 0; color: var(--gold); font-size: clamp(1.4rem, 6vw, 1.85rem); font-style: italic; font-weight: normal }
 hgroup p { margin: 0; color: var(--paper-shade) }
 .season { padding: 0.2rem 0.7rem; border-radius: 1rem; background: var(--gold); color: var(--ink); font-variant-numeric: lining-nums; white-space: nowrap }
-header button { min-height: 1.9rem; border: 1px solid #eab94e77; background: none; color: var(--gold) }
-header button:hover { background: #eab94e22 }
+header .row > :global(button) { min-height: 1.9rem; border: 1px solid #eab94e77; background: none; color: var(--gold) }
+header .row > :global(button:hover) { background: #eab94e22 }
+
+/* On a small laptop, the motto gives way, so that the buttons don't push the catalog down. */
+@media (width >= 62rem) {
+  hgroup { flex: 1; row-gap: 1rem; max-height: 2.3rem; overflow-y: clip }
+}
+
+/* On a phone, the season's number and the three buttons share one line. */
+@media (width < 32rem) {
+  header .row { gap: 0.3rem }
+  header .row > :global(button), .season { padding-inline: 0.4rem; font-size: 0.875rem }
+}
 
 main {
   display: grid;

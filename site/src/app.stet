@@ -1,6 +1,8 @@
 // A game in which two queens exchange awkward presents, until one has no place for the latest.
+import widgets/toasts
 import widgets/tooltips
 
+import ./state/copier { BrowserCopier, Copier }
 import ./state/game
 import ./state/keys
 import ./views/catalog { Catalog }
@@ -9,6 +11,9 @@ import ./views/guide { Guide }
 import ./views/invitation { Invitation }
 import ./views/post { Post }
 import ./views/realm { Realm }
+import ./views/sharing { CopyLink }
+
+with Copier = BrowserCopier {}
 
 // This is long enough to see a gift land.
 const time_to_settle = 500ms
@@ -43,6 +48,7 @@ view Page() {
         if game.record.season is some(season) { <b class="season">"Season {season}"</b> }
         <button on.click={@popup = :guide}>"How to play"</button>
         <button on.click={@popup = :invitation}>"New match"</button>
+        <CopyLink/>
       </div>
     </header>
     <main>
@@ -53,6 +59,7 @@ view Page() {
     </main>
     if @popup == :guide { <Guide on.close={@popup = none}/> }
     if @popup == :invitation { <Invitation on.close={@popup = none}/> }
+    <toasts.ToastList/>
     <tooltips.Tooltips/>
   </div>
 }

@@ -3,10 +3,16 @@ import url { Param }
 
 import ./exchange { Queen }
 import ./plans { Plan }
+import ./record { Record }
 import ./rival { Rival }
 import ./seasons { Season }
 
 pub data Choices { season: Season?, plan: Plan, rival: Rival, first_sender: Queen }
+
+pub fn Choices.of(record: Record) -> Choices {
+  Record { season, plan, rival, first_sender, .. } = record
+  Choices { season, plan, rival, first_sender }
+}
 
 // What an address's query asks for.
 pub type Reading = no_link | unreadable | link(Choices)

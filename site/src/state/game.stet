@@ -3,6 +3,7 @@ import storage
 import worker
 
 import ../rules/exchange { Move, Queen }
+import ../rules/links { Choices }
 import ../rules/plans { Plan }
 import ../rules/record { Record }
 import ../rules/rival { Rival }
@@ -13,6 +14,7 @@ live saved = storage.slot("match", @first_match)
 
 pub live record = @saved.value
 pub live exchange = @record.replay()
+pub live choices = Choices.of(@record)
 
 fn new_seed() -> Int { Random.below(1_000_000) }
 
