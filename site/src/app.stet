@@ -2,6 +2,7 @@
 import widgets/toasts
 import widgets/tooltips
 
+import ./state/address
 import ./state/copier { BrowserCopier, Copier }
 import ./state/game
 import ./state/keys
@@ -11,7 +12,7 @@ import ./views/guide { Guide }
 import ./views/invitation { Invitation }
 import ./views/post { Post }
 import ./views/realm { Realm }
-import ./views/sharing { CopyLink }
+import ./views/sharing { CopyLink, Offer }
 
 with Copier = BrowserCopier {}
 
@@ -59,6 +60,7 @@ view Page() {
     </main>
     if @popup == :guide { <Guide on.close={@popup = none}/> }
     if @popup == :invitation { <Invitation on.close={@popup = none}/> }
+    if address.offer is some(choices) { <Offer choices={choices}/> }
     <toasts.ToastList/>
     <tooltips.Tooltips/>
   </div>

@@ -15,9 +15,16 @@ pub fn has_beaten(rival: Rival, plan: Plan) -> Bool {
   @victories.value.has(Victory { rival, plan })
 }
 
-task note_victory {
-  run while game.exchange.turn == :rival and game.exchange.phase is :lost(_)
+live is_won = game.exchange.turn == :rival and game.exchange.phase is :lost(_)
 
+pub fn note_any_victory() {
+  if not @is_won { return }
   victory = Victory { rival: game.record.rival, plan: game.record.plan }
   @victories.change(it => if not it.has(victory) { it.push(victory) })
+}
+
+task note_victory {
+  run while @is_won
+
+  note_any_victory()
 }
