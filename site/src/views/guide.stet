@@ -30,7 +30,10 @@ pub view Guide(on.close) {
       </div>
       <shortcuts.Sheet commands={keys.all}/>
     </div>
-    <button class="primary" on.click={on.close()}>"Very well"</button>
+    <footer>
+      <Links/>
+      <button class="primary" on.click={on.close()}>"Very well"</button>
+    </footer>
   </Dialog>
 }
 
@@ -41,6 +44,14 @@ view Seasons() {
     "gift is the heirloom, which stands in both palaces from the start, never moves, and has its "
     "demands and habits like any other. Four are sold out, and only the other fifteen can be sent. "
     "The same number and floor plan always give the same deal, so a friend can play it too."
+  </p>
+}
+
+view Links() {
+  <p id="links">
+    <b>"Links. "</b>
+    "Copy link gives you a link for a friend. It opens the start of a match with your season, floor "
+    "plan, rival and first sender, and none of your moves. If you send first, so does your friend."
   </p>
 }
 

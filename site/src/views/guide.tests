@@ -42,3 +42,11 @@ test "the guide explains seasons" {
     words => tab.has_text(css("#seasons"), words)
   )
 }
+
+test "the guide explains links" {
+  tab = open_after([:send(:giraffe)])
+  tab.click("How to play")
+  expect ["Copy link", "friend", "none of your moves"].all(
+    words => tab.has_text(css("#links"), words)
+  )
+}
