@@ -34,6 +34,9 @@ fn season_word(season: Season?) -> Text {
 
 // What follows the link's question mark.
 pub fn Choices.query(self) -> Text {
+  claim never panics
+  claim terminates
+
   url.build_query([
     Param { name: "season", value: season_word(@season) },
     Param { name: "plan", value: @plan.name },
@@ -43,6 +46,14 @@ pub fn Choices.query(self) -> Text {
 }
 
 pub fn read(query: Str) -> Reading {
+  claim never panics
+  claim terminates
+
+  spec given = url.parse_query(query)
+  claim (result == :no_link)
+    == every part in given { part.name is not "season" | "plan" | "rival" | "first" }
+  claim every choices: Choices { (result == :link(choices)) == spells(given, choices) }
+
   parts = url.parse_query(query)
   if not parts.any(part => part.name is "season" | "plan" | "rival" | "first") { return :no_link }
   if choices_in(parts) is some(choices) { :link(choices) } else { :unreadable }
@@ -65,4 +76,29 @@ fn choices_in(parts: [Param]) -> Choices? {
 fn only_value(parts: [Param], name: Str) -> Text? {
   [part] = parts.filter(part => part.name == name) else return none
   part.value
+}
+
+// Each of the four parts is there just once, and names this choice.
+spec fn spells(parts: [Param], choices: Choices) -> Bool {
+  parts.filter(part => part.name == "season") is [season]
+    and parts.filter(part => part.name == "plan") is [plan]
+    and parts.filter(part => part.name == "rival") is [rival]
+    and parts.filter(part => part.name == "first") is [first]
+    and plan.value == choices.plan.name
+    and rival.value == rival_word(choices.rival)
+    and first.value == sender_word(choices.first_sender)
+    and if choices.season is none {
+      season.value == "classic"
+    } else {
+      seasons.read_season(season.value) == choices.season
+    }
+}
+
+// A friend never gets another match, or a link that can't be read.
+pub proof fn a_copied_link_reads_back(record: Record) {
+  claim read(Choices.of(record).query()) is :link(choices)
+    and choices.season == record.season
+    and choices.plan == record.plan
+    and choices.rival == record.rival
+    and choices.first_sender == record.first_sender
 }
