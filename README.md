@@ -106,8 +106,12 @@ All your tabs share one match. A move in a tab that has fallen behind only bring
 - Your move is added exactly when it's your turn and the move is lawful.
 - Your placement can be taken back exactly when you're choosing a gift, unless it's the first of the match. That puts the present back in your hands and changes nothing else in the match, whatever unlawful moves the list has.
 
+**Links**
+- The query that's written for any match reads back as its season, floor plan, rival and first sender.
+- A query is read as a match exactly when each of the four parts is there once and names that match's choice, and as no link exactly when it has none of them. Any other is unreadable. Which words and numbers name which choices is only tested.
+
 **Answers**
-- The rules always finish, without a panic, when they judge a placement, list a gift's places, deal a season, begin or replay a match, add or take back your move, choose the rival's move, or give the reasons for a defeat. That doesn't say how soon.
+- The rules always finish, without a panic, when they judge a placement, list a gift's places, deal a season, begin or replay a match, add or take back your move, choose the rival's move, give the reasons for a defeat, or write or read a link's query. That doesn't say how soon.
 
 ## What's only tested
 
@@ -116,6 +120,7 @@ The proofs stop at the edge of site/src/rules, leave out the carpet and the mark
 - What the proofs take as given: each gift's shape, top row, demands and habits, how far a habit reaches and whom it offends, the floor plans and their walls, and where a turned shape lands on the floor.
 - That no two numbers give the same deal, that every gift is the heirloom in some seasons and sold out in others, and that no deal has changed since seasons came in. The tests try all 999 numbers on all three plans.
 - Reading and drawing a season's number, reading old saves, and when a match counts as under way.
+- What the page does with a link: copying it, beginning its match, warning first, taking it out of the address, and saving nothing if it can't be read. The tests stand in for a browser that refuses to copy.
 - That the rest of the page never panics, which includes the carpet, the letters and the pictures.
 - That the page asks the rules the right question, and shows their answer. That includes the wording of objections and reasons, the counts and dots, the cards, the carpet and the other marks on a floor, when floor is shown as cut off, the squares that a gift is drawn on, the slider through a defeat, and the letters. No test checks that a drawing looks like its gift.
 - Which reason is given for a placement that has several faults, and the order of the reasons.
@@ -128,10 +133,10 @@ No rule of the game is left to a check at run time. Saved text is checked as it'
 
 | In site/src | |
 |-|-|
-| rules/ | The game, the seasons and the rival, as plain functions with their claims |
-| state/ | The page's vars: the saved match, where you're aiming, and the advice |
+| rules/ | The game, the seasons, the rival and links, as plain functions with their claims |
+| state/ | The page's vars: the saved match, the address, where you're aiming, and the advice |
 | views/ | The parts of the page, each with its styles |
 | art/ | The gifts, the rooms and the queens, in SVG |
 | words/ | Names, explanations and insults |
 
-The page uses Stet's look, icons, dialogs, tooltips and shortcuts. It leaves out extra/data_table, since the catalog is a set of pictures to choose from, and the reasons for a defeat are a few buttons in a fixed order. It has no toasts, since each message belongs on the desk, beside the present, or beside the field that it's about. It doesn't need extra/undo, since the one step that can be taken back is just the last lawful move.
+The page uses Stet's look, icons, dialogs, toasts, tooltips and shortcuts. It leaves out extra/data_table, since the catalog is a set of pictures to choose from, and the reasons for a defeat are a few buttons in a fixed order. Only links get toasts, since any other message belongs on the desk, beside the present, or beside the field that it's about. It doesn't need extra/undo, since the one step that can be taken back is just the last lawful move.
