@@ -78,13 +78,13 @@ All your tabs share one match. A move in a tab that has fallen behind only bring
 
 ## What's proved
 
-[etiquette.stet](site/src/rules/etiquette.stet) says what an acceptable palace is, and [protocol.stet](site/src/rules/protocol.stet) says which moves are lawful and what they do. These hold in every match, Classic or a season, whoever sends first, for calls that return. **Answers** says which are proved to return.
+[etiquette.stet](site/src/rules/etiquette.stet) says what an acceptable palace is, and [protocol.stet](site/src/rules/protocol.stet) says which moves are lawful and what they do. What follows holds in every match, Classic or a season, whoever sends first. It's about the answers that the rules give. How the page asks for them, shows them and saves them is only tested.
 
 **Palaces**
 - Both palaces are always acceptable, and the present in hand is refused a place exactly when it would make its palace unacceptable.
 - A gift's places are exactly its acceptable positions and rotations, each listed once.
-- The search for paths finds exactly the squares that a guest could walk to. The floor that's listed as cut off by a present is exactly the bare floor that a guest then couldn't.
-- The objection that the rules give to a placement is true of it.
+- The search for paths finds exactly the squares that a guest could walk to. The squares that a present is said to cut off are exactly the bare ones that a guest couldn't reach with it there.
+- When a placement is refused, the reason is true of it.
 - A rotation turns a shape clockwise, and never stretches or flips it. A step crosses one side of a square. Every gift covers the square that it's held by, so no position off the grid could do.
 
 **Seasons**
@@ -101,17 +101,17 @@ All your tabs share one match. A move in a tab that has fallen behind only bring
 - On her turn, the rival always proposes a lawful move. No gift left in the catalog has fewer places in your palace than the one that she sends, or as few in yours and fewer in hers.
 
 **The list of moves**
-- A new match has the rival, the floor plan, the season and the first sender that it's given. If that's you, it has no moves. If it's her, it has one, in which she sends a gift that has the fewest places of any in the catalog.
+- A new match has the rival, the floor plan, the season and the first sender that it's given. If you send first, it starts with no moves. If she does, it starts with her sending a gift that has the fewest places of any in the catalog.
 - Replaying any list makes its lawful moves, in order, and no others.
 - Your move is added exactly when it's your turn and the move is lawful.
-- Your placement can be taken back exactly when you're choosing a gift, unless it's the first of the match. That puts the present back in your hands and changes nothing else in the match, whatever unlawful moves the list has.
+- You can take back a placement exactly when you've just made it, and are choosing a gift to send. That puts the present back in your hands and changes nothing else in the match, whatever unlawful moves the list has.
 
 **Links**
-- The query that's written for any match reads back as its season, floor plan, rival and first sender.
-- A query is read as a match exactly when each of the four parts is there once and names that match's choice, and as no link exactly when it has none of them. Any other is unreadable. Which words and numbers name which choices is only tested.
+- A link's *query* is what follows its question mark. The query that's written for any match reads back as its season, floor plan, rival and first sender.
+- A query is read as a match exactly when each of the four parts is there once and names that match's choice. One with none of the four isn't a link, and any other is unreadable. Which words and numbers name which choices is only tested.
 
 **Answers**
-- The rules always finish, without a panic, when they judge a placement, list a gift's places, deal a season, begin or replay a match, add or take back your move, choose the rival's move, give the reasons for a defeat, or write or read a link's query. That doesn't say how soon.
+- The rules always finish, without crashing, when they judge a placement, list a gift's places, deal a season, begin or replay a match, add or take back your move, choose the rival's move, give the reasons for a defeat, or write or read a link's query. That doesn't say how soon.
 
 ## What's only tested
 
@@ -119,9 +119,9 @@ The proofs stop at the edge of site/src/rules, leave out the carpet and the mark
 
 - What the proofs take as given: each gift's shape, top row, demands and habits, how far a habit reaches and whom it offends, the floor plans and their walls, and where a turned shape lands on the floor.
 - That no two numbers give the same deal, that every gift is the heirloom in some seasons and sold out in others, and that no deal has changed since seasons came in. The tests try all 999 numbers on all three plans.
-- Reading and drawing a season's number, reading old saves, and when a match counts as under way.
+- Reading and drawing a season's number, reading old saves, when a match counts as under way, and New match's warning before it ends one.
 - What the page does with a link: copying it, beginning its match, warning first, taking it out of the address, and saving nothing if it can't be read. The tests stand in for a browser that refuses to copy.
-- That the rest of the page never panics, which includes the carpet, the letters and the pictures.
+- That the rest of the page never crashes, which includes the carpet, the letters and the pictures.
 - That the page asks the rules the right question, and shows their answer. That includes the wording of objections and reasons, the counts and dots, the cards, the carpet and the other marks on a floor, when floor is shown as cut off, the squares that a gift is drawn on, the slider through a defeat, and the letters. No test checks that a drawing looks like its gift.
 - Which reason is given for a placement that has several faults, and the order of the reasons.
 - The mouse, touch, keys and buttons, keeping the match and your victories in the browser, playing in two tabs, and fitting a dozen windows, from a small phone's to a laptop's.
