@@ -4,6 +4,7 @@ import ../rules/samples { put }
 import ../steps {
   begin_match, cards_saying, heading, held, is_warned, open_after, place_giraffe, press_keys, send,
 }
+import ../windows { is_in_view, open_in }
 
 with test_tabs
 
@@ -194,4 +195,40 @@ test "Draw chooses a season, and a different one each time" {
 test "any season can be drawn, except the one that you have" {
   drawn = Set.of(List.filled_by(30_000, _ => draw_season(7)))
   expect drawn.size == 998 and not drawn.has(7)
+}
+
+const the_warning = "dialog small[role=alert]"
+
+test "in a short window, the warning is in view before Enter ends a match" {
+  set_time_limit(120s)
+  window = each((1280, 560), (375, 553), (320, 454), (844, 390), (568, 320))
+  tab = open_in(window)
+  place_giraffe(tab)
+  for target in ["New match", "Season number"] { tab.click(target) }
+  tab.press("7")
+  expect tab.texts(css(the_warning)) == ["This ends the match that you’re playing."]
+  expect is_in_view(tab, window, the_warning)
+  tab.press("enter")
+  expect tab.is_visible("Season 7")
+}
+
+test "in a short window, the message that says why Enter began nothing is in view" {
+  set_time_limit(120s)
+  window = (844, 390)
+  tab = open_in(window)
+  place_giraffe(tab)
+  before = tab.stored(:local, "match")
+  for target in ["New match", "Season number"] { tab.click(target) }
+  press_keys(tab, "0 enter")
+  expect tab.texts(css(".mistake")) == ["A season is a whole number from 1 to 999."]
+  expect is_in_view(tab, window, ".mistake") and tab.stored(:local, "match") == before
+}
+
+test "in a short window, one Enter begins a season if there's no match to lose" {
+  set_time_limit(120s)
+  tab = open_in((844, 390))
+  for target in ["New match", "Season number"] { tab.click(target) }
+  expect tab.count(css(the_warning)) == 0
+  press_keys(tab, "7 enter")
+  expect tab.is_visible("Season 7") and tab.count(css("dialog")) == 0
 }

@@ -1,0 +1,33 @@
+// Windows of many sizes, and what's in view in them.
+import test_tabs { BoundingBox, BrowserTab, css, open_blank_tab, wait }
+
+pub type Extent = (Int, Int)
+
+// A first visit, on a touch screen, where the buttons are at their largest.
+pub fn open_in(window: Extent) -> BrowserTab {
+  tab = open_blank_tab(browser: "{window.0} by {window.1}")
+  tab.add_touch_screen()
+  tab.resize(window.0, window.1)
+  tab.set_reduced_motion(true)
+  tab.set_frame_rate(4)
+  tab.visit("/")
+  wait(1s)
+  tab
+}
+
+// Whether an element is wholly on screen, and is neither cut off by a box that it's in nor covered.
+pub fn is_in_view(tab: BrowserTab, window: Extent, selector: Str) -> Bool {
+  box = tab.bounding_box(css(selector))
+  screen = BoundingBox { x: 0.0, y: 0.0, width: F64(window.0), height: F64(window.1) }
+  around = ":has(:is({selector}))"
+  frames = tab.bounding_boxes(css("body {around}")) + [screen]
+  cover = css(":is(dialog, .toast, body:not(:has(dialog)) .desk):not({around})")
+  is_covered = tab.count(cover) > 0 and tab.bounding_boxes(cover).any(it => it.overlaps(box))
+  frames.all(frame => holds(frame, box)) and not is_covered
+}
+
+// A browser scrolls by whole pixels, and lays out in fractions of one.
+fn holds(outer: BoundingBox, inner: BoundingBox) -> Bool {
+  outer.x - inner.x < 1.0 and inner.x + inner.width - (outer.x + outer.width) < 1.0
+    and outer.y - inner.y < 1.0 and inner.y + inner.height - (outer.y + outer.height) < 1.0
+}
