@@ -3,6 +3,10 @@ import test_tabs { BoundingBox, BrowserTab, css, open_blank_tab, wait }
 
 pub type Extent = (Int, Int)
 
+// The page has to fit any window of at least 320 by 454, or at least 568 by 320. These are those
+// two, and a very tall, a very wide and a middling one.
+pub const extremes: List<Extent> = [(320, 454), (568, 320), (320, 900), (1600, 320), (1000, 560)]
+
 // A first visit, on a touch screen, where the buttons are at their largest.
 pub fn open_in(window: Extent) -> BrowserTab {
   tab = open_blank_tab(browser: "{window.0} by {window.1}")

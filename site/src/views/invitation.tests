@@ -1,10 +1,12 @@
+import json
 import test_tabs { css, open_tab, wait }
 
+import ../rules/record { Record }
 import ../rules/samples { put }
 import ../steps {
   begin_match, cards_saying, heading, held, is_warned, open_after, place_giraffe, press_keys, send,
 }
-import ../windows { is_in_view, open_in }
+import ../windows { extremes, is_in_view, open_in }
 
 with test_tabs
 
@@ -197,7 +199,7 @@ test "any season can be drawn, except the one that you have" {
   expect drawn.size == 998 and not drawn.has(7)
 }
 
-const the_warning = "dialog small[role=alert]"
+const the_warning = "dialog [role=alert]:not(.mistake)"
 
 test "in a short window, the warning is in view before Enter ends a match" {
   set_time_limit(120s)
@@ -231,4 +233,52 @@ test "in a short window, one Enter begins a season if there's no match to lose" 
   expect tab.count(css(the_warning)) == 0
   press_keys(tab, "7 enter")
   expect tab.is_visible("Season 7") and tab.count(css("dialog")) == 0
+}
+
+// Enter can begin a match from any control, so there's no safe moment for the warning to be hidden.
+test "in any window, a dialog that could end your match has its warning in view throughout" {
+  set_time_limit(120s)
+  window = each(extremes)
+  tab = open_in(window)
+  place_giraffe(tab)
+  for is_by_link in [false, true] {
+    if is_by_link {
+      tab.visit("/?season=999&plan=summer&rival=brunhilde&first=her")
+    } else {
+      tab.click("New match")
+    }
+
+    expect is_in_view(tab, window, the_warning)
+    for _ in 1..tab.count(css("dialog :is(button, input:checked, #season-number)")) {
+      tab.press("tab")
+      expect is_in_view(tab, window, the_warning) and is_in_view(tab, window, "dialog :focus")
+    }
+
+    for distance in [-2000.0, 2000.0] {
+      tab.scroll_by(css("dialog"), 0.0, distance)
+      expect is_in_view(tab, window, the_warning)
+    }
+  }
+}
+
+test "in any window, whatever stops Enter from beginning a match is then in view" {
+  set_time_limit(120s)
+  window = each(extremes)
+  tab = open_in(window)
+  newer =
+    json.encode(Record { plan: :summer, rival: :shrewd, seed: 2, moves: samples.eve_of_victory() })
+  tab.click("New match")
+  tab.store(:local, "match", newer, is_heard: false)
+  tab.press("enter")
+  expect is_in_view(tab, window, the_warning)
+
+  // The same refusal has to be brought back each time, from wherever the dialog has been scrolled.
+  tab.type("Season number", "0")
+  for control in ["Season number", "Philippa", "She sends first", "Begin"] {
+    tab.press_in(control, "enter")
+    wait(1s)
+    expect [".mistake", "#season-number", the_warning].all(it => is_in_view(tab, window, it))
+  }
+
+  expect tab.stored(:local, "match") == newer
 }
