@@ -47,7 +47,7 @@ In **Classic**, the palaces start empty and the catalog has all twenty gifts. A 
 
 The deal depends only on the number and the floor plan, so a friend can play the same one. A number deals the same gifts on every plan, and only the heirloom's place differs. On each plan, no two numbers give the same deal, and every gift is the heirloom in some seasons and sold out in others.
 
-**New match** opens on the current match's choices. With a season chosen, anything but a whole number from 1 to 999 gets a message, and nothing begins. **Draw** picks a different number at random. A victory counts for its rival and floor plan, whatever the season and whoever sent first.
+**New match** opens on the current match's choices. With a season chosen, anything but a whole number from 1 to 999 gets a message, which is scrolled into view, and nothing begins. **Draw** picks a different number at random. A victory counts for its rival and floor plan, whatever the season and whoever sent first.
 
 ### Links
 
@@ -72,7 +72,7 @@ The deal depends only on the number and the floor plan, so a friend can play the
 
 A saved match is its choices and a list of moves. Any move that's unlawful is passed over, such as one that sends a gift from outside the catalog. A save with an impossible season is unreadable. A first visit, and a match that was saved before there were seasons, is Classic with her sending first. **Place again** drops your last placement, along with whatever was passed over after it, and never lifts the heirloom.
 
-All your tabs share one match. A move in a tab that has fallen behind only brings it up to date. A match is under way from when you've placed or sent something until it's over, and neither **Begin** nor a link ends such a match until its warning has been shown.
+All your tabs share one match. A move in a tab that has fallen behind only brings it up to date. A match is under way from when you've placed or sent something until it's over, and neither **Begin** nor a link ends such a match until its warning has been in view. In a short window, New match's choices scroll, and the warning stays put beside the buttons.
 
 **A limit:** the match is kept in local storage, so a browser that's killed may lose its last moves and victories.
 

@@ -23,8 +23,12 @@ pub view Invitation(on.close) {
   fn begin() {
     season = if @is_season { read_season(@number) } else { none }
     @was_refused = @is_season and season is none
-    if @was_refused { return Window.focus("season-number") }
-    if game.begin(@plan, @rival, season, @first_sender) { on.close() }
+    if @was_refused {
+      Window.focus("season-number")
+      Window.scroll_into_view("mistake")
+    } else if game.begin(@plan, @rival, season, @first_sender) {
+      on.close()
+    }
   }
 
   fn choose(is_wanted: Bool) {
@@ -39,45 +43,51 @@ pub view Invitation(on.close) {
 
   <Dialog class="invitation" aria-label="A new match" on.close={on.close()}>
     <form on.submit={begin()}>
-      <h2>"A new match"</h2>
-      <div class="options" role="radiogroup" aria-label="Rival">
-        for option in Rival.all { <RivalOption rival={option} chosen={edit @rival}/> }
-      </div>
-      <div class="options" role="radiogroup" aria-label="Floor plan">
-        for option in Plan.all {
-          <PlanOption plan={option} rival={@rival} chosen={edit @plan}/>
-        }
-      </div>
-      <div class="options" role="radiogroup" aria-label="Classic or a season">
-        <Choice group="game" is_chosen={not @is_season} on.choose={choose(false)}>"Classic"</Choice>
-        <Choice group="game" is_chosen={@is_season} on.choose={choose(true)}>"Season"</Choice>
-        <div class="numbering">
-          <input
-            id="season-number"
-            aria-label="Season number"
-            aria-invalid={@was_refused}
-            inputmode="numeric"
-            autocomplete="off"
-            placeholder="1 to {last_season}"
-            value={edit @number}
-            on.input={choose(true)}
-          />
-          <button type="button" on.click={draw()}>"Draw"</button>
+      <div class="choices">
+        <h2>"A new match"</h2>
+        <div class="options" role="radiogroup" aria-label="Rival">
+          for option in Rival.all { <RivalOption rival={option} chosen={edit @rival}/> }
         </div>
-      </div>
-      if @was_refused {
-        <p class="mistake" role="alert">"A season is a whole number from 1 to {last_season}."</p>
-      }
-      <div class="options" role="radiogroup" aria-label="Who sends first">
-        for queen in [Queen.rival, Queen.you] {
-          <Choice
-            group="sender"
-            is_chosen={@first_sender == queen}
-            on.choose={@first_sender = queen}
-          >
-            if queen == :you { "You send first" } else { "She sends first" }
+        <div class="options" role="radiogroup" aria-label="Floor plan">
+          for option in Plan.all {
+            <PlanOption plan={option} rival={@rival} chosen={edit @plan}/>
+          }
+        </div>
+        <div class="options" role="radiogroup" aria-label="Classic or a season">
+          <Choice group="game" is_chosen={not @is_season} on.choose={choose(false)}>
+            "Classic"
           </Choice>
+          <Choice group="game" is_chosen={@is_season} on.choose={choose(true)}>"Season"</Choice>
+          <div class="numbering">
+            <input
+              id="season-number"
+              aria-label="Season number"
+              aria-invalid={@was_refused}
+              inputmode="numeric"
+              autocomplete="off"
+              placeholder="1 to {last_season}"
+              value={edit @number}
+              on.input={choose(true)}
+            />
+            <button type="button" on.click={draw()}>"Draw"</button>
+          </div>
+        </div>
+        if @was_refused {
+          <p class="mistake" id="mistake" role="alert">
+            "A season is a whole number from 1 to {last_season}."
+          </p>
         }
+        <div class="options" role="radiogroup" aria-label="Who sends first">
+          for queen in [Queen.rival, Queen.you] {
+            <Choice
+              group="sender"
+              is_chosen={@first_sender == queen}
+              on.choose={@first_sender = queen}
+            >
+              if queen == :you { "You send first" } else { "She sends first" }
+            </Choice>
+          }
+        </div>
       </div>
       <footer>
         if game.is_under_way {
@@ -106,6 +116,7 @@ view RivalOption(rival: Rival, edit chosen: Rival) {
       name="rival"
       aria-label={@name}
       checked={@chosen == rival}
+      autofocus={@chosen == rival}
       on.change={@chosen = rival}
     />
     <Cameo queen={:rival} rival={rival} mood={if @chosen == rival { :smug } else { :serene }}/>

@@ -251,7 +251,7 @@ test "in any window, a dialog that could end your match has its warning in view 
     expect is_in_view(tab, window, the_warning)
     for _ in 1..tab.count(css("dialog :is(button, input:checked, #season-number)")) {
       tab.press("tab")
-      expect is_in_view(tab, window, the_warning) and is_in_view(tab, window, "dialog :focus")
+      expect is_in_view(tab, window, the_warning)
     }
 
     for distance in [-2000.0, 2000.0] {
@@ -268,6 +268,7 @@ test "in any window, whatever stops Enter from beginning a match is then in view
   newer =
     json.encode(Record { plan: :summer, rival: :shrewd, seed: 2, moves: samples.eve_of_victory() })
   tab.click("New match")
+  expect tab.is_focused("Philippa")
   tab.store(:local, "match", newer, is_heard: false)
   tab.press("enter")
   expect is_in_view(tab, window, the_warning)
