@@ -2,12 +2,13 @@ import test_tabs { BrowserTab, css, wait }
 
 import ../rules/exchange { Move }
 import ../rules/samples { exchanging, put }
-import ../steps { open_after }
+import ../steps { open_after, status }
+import ../windows { Extent, is_in_view, open_in }
 
 with test_tabs
 
 // These are phones held both ways, parts of a laptop's screen, a tablet and a laptop.
-const windows: List<(Int, Int)> = [
+const usual_windows: List<(Int, Int)> = [
   (320, 568), (375, 553), (412, 780), (667, 330), (844, 390), (640, 560), (700, 700), (960, 600),
   (768, 950), (1280, 720),
 ]
@@ -15,7 +16,7 @@ const windows: List<(Int, Int)> = [
 // The cake has as much to say for itself as any gift, so the desk is at its tallest.
 test "in any window, your whole palace and the desk are in view while you place" {
   set_time_limit(120s)
-  (width, height) = each(windows)
+  (width, height) = each(usual_windows)
   tab = open_in_window([:send(:cake)], width, height)
   expect_in_view_with_the_desk(tab, "Your palace", height)
   tab.press("up")
@@ -25,7 +26,7 @@ test "in any window, your whole palace and the desk are in view while you place"
 
 test "in any window, the card that the keys choose is in view, and so is the desk" {
   set_time_limit(120s)
-  (width, height) = each(windows)
+  (width, height) = each(usual_windows)
   tab = open_in_window(exchanging([put(:giraffe, 3, 3)]), width, height)
   tab.focus("Organ")
 
@@ -51,4 +52,32 @@ fn expect_in_view_with_the_desk(tab: BrowserTab, target: Str, height: Int) {
   expect not box.overlaps(desk)
   for part in [box, desk] { expect 0.0 <= part.y and part.y + part.height <= F64(height) }
   expect not tab.overflows_horizontally(css("html"))
+}
+
+test "on a short upright phone, a finger can turn, place and send with no scrolling" {
+  set_time_limit(120s)
+  window = each((360, 512), (320, 454), (375, 544), (500, 500))
+  tab = open_in(window)
+  tab.finger_down("Your palace", 140.0, 140.0)
+  tab.finger_up()
+  expect status(tab) == "That will do." and out_of_view(tab, window, for_placing) == []
+
+  for _ in 0..2 { tab.tap("Turn it") }
+  expect tab.attribute(css(".held"), "transform") == "translate(140 140) rotate(180)"
+  expect status(tab) == "The giraffe needs its top under the dome."
+  expect out_of_view(tab, window, for_placing) == []
+
+  for target in ["Turn it", "Turn it", "Place it here"] { tab.tap(target) }
+  wait(1s)
+  tab.tap("Organ")
+  expect tab.is_enabled("Send it") and is_in_view(tab, window, ".desk .primary")
+}
+
+const for_placing: List<Text> = [
+  "#floor-you", ".desk h2", ".desk q", ".desk .traits", ".desk [role=status]",
+  ".desk button:not(.primary)", ".desk .primary",
+]
+
+fn out_of_view(tab: BrowserTab, window: Extent, selectors: [Text]) -> List<Text> {
+  selectors.filter(selector => not is_in_view(tab, window, selector))
 }
