@@ -1,6 +1,6 @@
 // What the page tests do and look at.
 import json
-import test_tabs { BrowserTab, css, open_tab }
+import test_tabs { BrowserTab, css, open_tab, wait }
 
 import ./rules/exchange { Move, Queen }
 import ./rules/plans { Plan }
@@ -28,6 +28,12 @@ pub fn open_after(
 
   tab.reload()
   tab
+}
+
+// Puts another match in place of the page's, as a second tab might, and lets the page settle.
+pub fn switch_to(tab: BrowserTab, moves: [Move]) {
+  tab.store(:local, "match", json.encode(Record { plan: :summer, rival: :careless, seed: 1, moves }))
+  wait(1s)
 }
 
 pub fn point_at_square(tab: BrowserTab, palace: Str, x: Int, y: Int) {

@@ -7,6 +7,13 @@ pub type Extent = (Int, Int)
 // two, and a very tall, a very wide and a middling one.
 pub const extremes: List<Extent> = [(320, 454), (568, 320), (320, 900), (1600, 320), (1000, 560)]
 
+// A layout is at its tightest just before it gives way to the next, so these are on both sides of
+// each change.
+pub const borderline: List<Extent> = [
+  (320, 545), (567, 454), (568, 454), (639, 544), (640, 513), (655, 545), (656, 673), (991, 544),
+  (992, 447), (992, 448),
+]
+
 // A first visit, on a touch screen, where the buttons are at their largest.
 pub fn open_in(window: Extent) -> BrowserTab {
   tab = open_blank_tab(browser: "{window.0} by {window.1}")
@@ -34,4 +41,8 @@ pub fn is_in_view(tab: BrowserTab, window: Extent, selector: Str) -> Bool {
 fn holds(outer: BoundingBox, inner: BoundingBox) -> Bool {
   outer.x - inner.x < 1.0 and inner.x + inner.width - (outer.x + outer.width) < 1.0
     and outer.y - inner.y < 1.0 and inner.y + inner.height - (outer.y + outer.height) < 1.0
+}
+
+pub fn out_of_view(tab: BrowserTab, window: Extent, selectors: [Text]) -> List<Text> {
+  selectors.filter(selector => not is_in_view(tab, window, selector))
 }

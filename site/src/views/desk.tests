@@ -2,8 +2,8 @@ import test_tabs { BrowserTab, css, wait }
 
 import ../rules/exchange { Move }
 import ../rules/samples { exchanging, put }
-import ../steps { open_after, status }
-import ../windows { Extent, is_in_view, open_in }
+import ../steps { open_after, status, switch_to }
+import ../windows { borderline, extremes, is_in_view, open_in, out_of_view }
 
 with test_tabs
 
@@ -78,6 +78,28 @@ const for_placing: List<Text> = [
   ".desk button:not(.primary)", ".desk .primary",
 ]
 
-fn out_of_view(tab: BrowserTab, window: Extent, selectors: [Text]) -> List<Text> {
-  selectors.filter(selector => not is_in_view(tab, window, selector))
+test "in any window, each step of a turn is in view with its buttons, wherever the last one was" {
+  set_time_limit(120s)
+  window = each(extremes + borderline)
+  tab = open_in(window)
+  placed = exchanging([put(:giraffe, 3, 3)])
+  switch_to(tab, placed)
+  for card in ["Organ", "Parrot"] {
+    tab.tap(card)
+    expect out_of_view(tab, window, ["#entry-{card.lower_ascii()}", ".desk .primary"]) == []
+  }
+
+  switch_to(tab, placed + exchanging([put(:organ, 6, 0)]) + [:send(:cake)])
+  expect out_of_view(tab, window, for_placing) == []
+
+  // If you've scrolled away a little, moving the present brings its palace back.
+  tab.scroll_by("Your palace", 0.0, 100.0)
+  tab.press("up")
+  expect out_of_view(tab, window, for_placing) == []
+  tab.scroll_by("Your palace", 0.0, -100.0)
+  tab.finger_down("Your palace", 60.0, 20.0)
+  tab.finger_up()
+  expect status(tab) == "The cake needs to be out of sun and warmth."
+  expect out_of_view(tab, window, for_placing) == []
+  expect not tab.overflows_horizontally(css("html"))
 }
