@@ -76,6 +76,12 @@ All your tabs share one match. A move in a tab that has fallen behind only bring
 
 **A limit:** the match is kept in local storage, so a browser that's killed may lose its last moves and victories.
 
+### On screen
+
+The page fits any window of at least **320 by 454**, or at least **568 by 320**. *In view* means wholly on screen and not covered.
+
+- While you place, your whole palace is in view with **Turn it**, **Place it here** and the desk's words. The page scrolls there when a present arrives, and again when you move it with a finger or the keys. **Send it** is in view once you've chosen a gift.
+
 ## What's proved
 
 [etiquette.stet](site/src/rules/etiquette.stet) says what an acceptable palace is, and [protocol.stet](site/src/rules/protocol.stet) says which moves are lawful and what they do. What follows holds in every match, Classic or a season, whoever sends first. It's about the answers that the rules give. How the page asks for them, shows them and saves them is only tested.

@@ -27,11 +27,13 @@ live scene_of_action: Text = if game.is_your_choice {
   "floor-{game.exchange.turn.name}"
 }
 
-// A narrow screen can't show everything at once, so it scrolls to where the next thing happens.
+// A window may not show everything at once, so it scrolls to where the next thing happens. In a
+// large one the catalog is just below the palaces, and it's left to you to go there.
 task follow_the_action {
   restart on @scene_of_action, game.delivery
 
-  if not Window.matches_media("(width < 62rem)") { return }
+  is_large = Window.matches_media("(width >= 62rem) and (height >= 31rem)")
+  if is_large and game.is_your_choice { return }
   await sleep(time_to_settle)
   Window.scroll_into_view(@scene_of_action)
 }

@@ -32,7 +32,13 @@ pub fn open_after(
 
 // Puts another match in place of the page's, as a second tab might, and lets the page settle.
 pub fn switch_to(tab: BrowserTab, moves: [Move]) {
-  tab.store(:local, "match", json.encode(Record { plan: :summer, rival: :careless, seed: 1, moves }))
+  tab.store(:local, "match", json.encode(Record {
+    plan: :summer,
+    rival: :careless,
+    seed: 1,
+    moves,
+  }))
+
   wait(1s)
 }
 

@@ -11,7 +11,7 @@ pub const extremes: List<Extent> = [(320, 454), (568, 320), (320, 900), (1600, 3
 // each change.
 pub const borderline: List<Extent> = [
   (320, 545), (567, 454), (568, 454), (639, 544), (640, 513), (655, 545), (656, 673), (991, 544),
-  (992, 447), (992, 448),
+  (992, 495), (992, 496),
 ]
 
 // A first visit, on a touch screen, where the buttons are at their largest.
@@ -31,7 +31,7 @@ pub fn is_in_view(tab: BrowserTab, window: Extent, selector: Str) -> Bool {
   box = tab.bounding_box(css(selector))
   screen = BoundingBox { x: 0.0, y: 0.0, width: F64(window.0), height: F64(window.1) }
   around = ":has(:is({selector}))"
-  frames = tab.bounding_boxes(css("body {around}")) + [screen]
+  frames = tab.bounding_boxes(css("body :not(main){around}")) + [screen]
   cover = css(":is(dialog, .toast, body:not(:has(dialog)) .desk):not({around})")
   is_covered = tab.count(cover) > 0 and tab.bounding_boxes(cover).any(it => it.overlaps(box))
   frames.all(frame => holds(frame, box)) and not is_covered
@@ -39,8 +39,10 @@ pub fn is_in_view(tab: BrowserTab, window: Extent, selector: Str) -> Bool {
 
 // A browser scrolls by whole pixels, and lays out in fractions of one.
 fn holds(outer: BoundingBox, inner: BoundingBox) -> Bool {
-  outer.x - inner.x < 1.0 and inner.x + inner.width - (outer.x + outer.width) < 1.0
-    and outer.y - inner.y < 1.0 and inner.y + inner.height - (outer.y + outer.height) < 1.0
+  outer.x - inner.x < 1.0
+    and inner.x + inner.width - (outer.x + outer.width) < 1.0
+    and outer.y - inner.y < 1.0
+    and inner.y + inner.height - (outer.y + outer.height) < 1.0
 }
 
 pub fn out_of_view(tab: BrowserTab, window: Extent, selectors: [Text]) -> List<Text> {

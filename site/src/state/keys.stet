@@ -34,5 +34,7 @@ pub fn press(event: KeyEvent) {
   }
 
   // Enter should now put the present down, and not press whichever button was last used.
-  Window.focus("floor-{game.exchange.turn.name}")
+  floor = "floor-{game.exchange.turn.name}"
+  Window.focus(floor)
+  Window.scroll_into_view(floor)
 }

@@ -71,6 +71,6 @@ header label { width: auto; margin-left: auto; color: var(--paper); font-size: 0
 }
 
 /* The desk takes half the width of a phone that's held sideways. */
-@media (width < 62rem) and (height <= 34rem) and (orientation: landscape) {
+@media (width < 62rem) and (height <= 34rem) and (aspect-ratio >= 5/4), (width >= 62rem) and (height < 31rem) {
   .entries { grid-template-columns: repeat(auto-fill, minmax(5.5rem, 1fr)) }
 }

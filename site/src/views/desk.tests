@@ -84,10 +84,12 @@ test "in any window, each step of a turn is in view with its buttons, wherever t
   tab = open_in(window)
   placed = exchanging([put(:giraffe, 3, 3)])
   switch_to(tab, placed)
-  for card in ["Organ", "Parrot"] {
-    tab.tap(card)
-    expect out_of_view(tab, window, ["#entry-{card.lower_ascii()}", ".desk .primary"]) == []
-  }
+  tab.tap("Organ")
+  expect out_of_view(tab, window, ["#entry-organ", ".desk .primary"]) == []
+  tab.scroll_by("Organ", 0.0, 2000.0)
+  tab.tap("Parrot")
+  expect tab.is_checked("Parrot")
+  expect out_of_view(tab, window, ["#entry-parrot", ".desk .primary"]) == []
 
   switch_to(tab, placed + exchanging([put(:organ, 6, 0)]) + [:send(:cake)])
   expect out_of_view(tab, window, for_placing) == []

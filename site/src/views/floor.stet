@@ -39,6 +39,9 @@ pub view Floor(queen: Queen) {
     on.pointerup={
       if @click_places and square_under(event) is not none { aim.put_down() }
       @click_places = false
+
+      // Scrolling any sooner would move the floor under the finger.
+      if @is_active and (event.touch or event.pen) { Window.scroll_into_view("floor-{queen.name}") }
     }
     on.contextmenu={
       if not @is_active { return }
