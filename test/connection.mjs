@@ -30,3 +30,47 @@ test("she answers while the server doesn't, and makes no move again once it does
     assert.deepEqual(await page.run(savedMoves), moves)
   })
 })
+
+const badConnections = {
+  "is cut": request => request.socket.destroy(),
+  "gives errors": (_, response) => response.writeHead(503).end(),
+  "gives a sign-in page": (_, response) =>
+    response.writeHead(200, { "content-type": "text/html" }).end("<h1>Sign in</h1>"),
+  "never answers": () => {},
+  "stops partway": (_, response) =>
+    response.writeHead(200, { "content-type": "text/javascript" }).write("// "),
+  "answers late": (...exchange) => setTimeout(answer, 3000, ...exchange),
+}
+
+test("she plays the same match on any connection, and never takes ten seconds", async () => {
+  await withChromium(async open => {
+    const expected = await playMatch(open, answer)
+    assert.ok(expected.length >= 9)
+    const faults = await Promise.all(Object.entries(badConnections).map(([name, handle]) =>
+      playMatch(open, handle)
+        .then(moves => assert.deepEqual(moves, expected))
+        .catch(error => `If the connection ${name}: ${error.message}`)))
+    assert.deepEqual(faults.filter(Boolean), [])
+  })
+})
+
+// Puts each present on its first dot, and sends the first gift that's left.
+async function playMatch(open, handle) {
+  const site = await serveSite()
+  const page = await open(site.address)
+  await page.openMatch({ plan: "summer", rival: "shrewd", seed: 1, moves: [{ send: "giraffe" }] })
+  site.handle = handle
+
+  while (await page.run(() => !document.querySelector(".letter"))) {
+    while (await page.run(() => !document.querySelector(".fits"))) await page.press("r")
+    await page.clickAt(...await page.run(() => {
+      const { x, y } = document.querySelector(".fits").getBoundingClientRect()
+      return [x, y]
+    }))
+    await page.click(await page.run(() => document.querySelector(".entry :enabled").ariaLabel))
+    await page.click("Send it")
+    await page.until(10, () => !!document.querySelector("#floor-you .held, .letter"))
+  }
+
+  return page.run(savedMoves)
+}

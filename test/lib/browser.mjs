@@ -98,8 +98,11 @@ async function openPage(sendToBrowser, address) {
     await until(30, () => document.readyState === "complete" && !!document.querySelector(".desk"))
   }
 
-  const pointer = (type, x, y) =>
-    send("Input.dispatchMouseEvent", { type, x, y, button: "left", clickCount: 1 })
+  async function clickAt(x, y) {
+    for (const type of ["mousePressed", "mouseReleased"]) {
+      await send("Input.dispatchMouseEvent", { type, x, y, button: "left", clickCount: 1 })
+    }
+  }
 
   // Clicks the button or the option that has this name.
   async function click(name) {
@@ -110,8 +113,7 @@ async function openPage(sendToBrowser, address) {
       const box = control.getBoundingClientRect()
       return [box.x + box.width / 2, box.y + box.height / 2]
     }, name)
-    await pointer("mousePressed", x, y)
-    await pointer("mouseReleased", x, y)
+    await clickAt(x, y)
   }
 
   async function press(...keys) {
@@ -120,10 +122,15 @@ async function openPage(sendToBrowser, address) {
     }
   }
 
+  async function openMatch(record) {
+    await run(text => localStorage.setItem("match", text), JSON.stringify(record))
+    await visit()
+  }
+
   await send("Emulation.setEmulatedMedia", { features: [stillness] })
   await send("Emulation.setDeviceMetricsOverride", {
     width: 1280, height: 800, deviceScaleFactor: 1, mobile: false,
   })
   await visit()
-  return { run, until, click, press }
+  return { run, until, click, press, clickAt, openMatch }
 }
