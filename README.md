@@ -8,6 +8,7 @@ It's written in Stet, whose pages are experimental. It has been tried only in Ch
 
     stet run --watch    # serves it, and prints its address
     stet test           # runs the tests, some of them in Chromium
+    stet test --scripts # also runs those in test/, on the built site
     stet prove          # proves the claims
     stet release        # writes the site to site/dist
 
@@ -81,6 +82,10 @@ All your tabs share one match. A move in a tab that has fallen behind only bring
 The page fits any window of at least **320 by 454**, or at least **568 by 320**. *In view* means wholly on screen and not covered.
 
 - While you place, your whole palace is in view with **Turn it**, **Place it here** and the desk's words. The page scrolls there when a present arrives, and again when you move it with a finger or the keys. **Send it** is in view once you've chosen a gift.
+
+### The network
+
+Once the page has loaded, a match can be played to its end without the network. The rival thinks in a worker, whose script the page fetches. If that isn't ready by the end of her usual pause, she thinks on the page's own thread, which holds the page still meanwhile, and makes the same move. So she answers within ten seconds whatever the connection does, and never waits longer for a bad one.
 
 ## What's proved
 

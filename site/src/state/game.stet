@@ -50,13 +50,30 @@ task rivals_turn {
   run while @exchange.turn == :rival and not @is_over
   restart on @record
 
-  await sleep(rivals_pause)
+  (has_worker, _) =
+    await all(() => await finds_worker_within(rivals_pause), () => await sleep(rivals_pause))
   (seen, position) = (@record, @exchange)
+  from_worker = if has_worker {
+    await worker.run(() => seen.rival.next_move(position, seen.seed))
+  } else {
+    none
+  }
 
-  // If no worker can be started, she thinks on the page's own thread.
-  move = await worker.run(() => seen.rival.next_move(position, seen.seed))
-    else seen.rival.next_move(position, seen.seed)
+  // Without a worker, she thinks on the page's own thread, and comes to the same move.
+  move = from_worker else seen.rival.next_move(position, seen.seed)
   save_moves(seen, seen.moves + [move else panic("she always has a move on her turn")])
+}
+
+// A new worker has to fetch its script, which may never come. It's tried with a job that takes no
+// time, so that a slow device isn't mistaken for a stalled connection.
+fn finds_worker_within(time: Duration) -> Bool {
+  await race(
+    () => await worker.run(() => true) else false,
+    () => {
+      await sleep(time)
+      false
+    },
+  )
 }
 
 // Does nothing if another tab has moved since the match was `seen`.
