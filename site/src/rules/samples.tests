@@ -51,6 +51,20 @@ pub fn defeat() -> List<Move> {
   exchanging([put(:harp, 4, 3), put(:cheese, 7, 5)]) + [:send(:giraffe)]
 }
 
+// Your palace has no warm place left when the crocodile arrives.
+pub fn late_defeat() -> List<Move> {
+  exchanging([
+    put(:giraffe, 3, 3),
+    put(:peacock, 1, 0),
+    put(:chandelier, 4, 1, rotation: :half),
+    put(:poet, 3, 1),
+    put(:tapestry, 8, 1, rotation: :quarter),
+    put(:harp, 6, 1),
+    put(:organ, 1, 0),
+    put(:cheese, 8, 1),
+  ]) + [:send(:crocodile)]
+}
+
 // It's your choice. Her two quiet gifts have left no window where the parrot wouldn't be heard.
 pub fn eve_of_victory() -> List<Move> {
   exchanging([

@@ -1,7 +1,8 @@
 import test_tabs { css, wait }
 
 import ../rules/samples
-import ../steps { heading, held, open_after, press_keys, status }
+import ../steps { heading, held, open_after, press_keys, status, switch_to }
+import ../windows { open_in, out_of_view }
 
 with test_tabs
 
@@ -88,4 +89,14 @@ test "a double click that sends the winning gift doesn't go on to hide the verdi
   tab.click("Parrot")
   tab.double_click("Send it")
   expect heading(tab) == "Triumph!" and tab.count(css("dialog")) == 0
+}
+
+test "on a phone, your palace, the slider and its reason are in view together after a defeat" {
+  set_time_limit(120s)
+  window = each((844, 390), (667, 375), (568, 320), (360, 512), (320, 454))
+  tab = open_in(window)
+  switch_to(tab, samples.late_defeat())
+  tab.type("Attempt", "5")
+  expect tab.is_visible("5 of 252") and status(tab) == "The crocodile needs a warm square."
+  expect out_of_view(tab, window, ["#floor-you", ".stepper", ".desk [role=status]"]) == []
 }
