@@ -2,7 +2,7 @@ import test_tabs { css, wait }
 
 import ../rules/samples
 import ../steps { heading, held, open_after, press_keys, status, switch_to }
-import ../windows { open_in, out_of_view }
+import ../windows { borderline, extremes, open_in, out_of_view }
 
 with test_tabs
 
@@ -99,4 +99,32 @@ test "on a phone, your palace, the slider and its reason are in view together af
   tab.type("Attempt", "5")
   expect tab.is_visible("5 of 252") and status(tab) == "The crocodile needs a warm square."
   expect out_of_view(tab, window, ["#floor-you", ".stepper", ".desk [role=status]"]) == []
+}
+
+// The page comes to one ending from its top, and to the other from its bottom.
+test "in any window, the loser's palace, the slider and its reason stay in view, whoever lost" {
+  set_time_limit(120s)
+  window = each(extremes + borderline)
+  tab = open_in(window)
+  victory = samples.eve_of_victory() + [:send(:parrot)]
+  for (moves, floor) in [(samples.late_defeat(), "#floor-you"), (victory, "#floor-rival")] {
+    switch_to(tab, moves)
+    watched: List<Text> = [floor, ".stepper", ".desk [role=status]"]
+    expect out_of_view(tab, window, watched) == []
+
+    // The first attempt under each reason shows each kind of wording.
+    var attempt = 1
+    for count in tab.texts(css(".reason b")) {
+      tab.type("Attempt", "{attempt}")
+      expect out_of_view(tab, window, watched) == []
+      attempt += count.to_int() else panic("a reason has a count")
+    }
+
+    expect not tab.overflows_horizontally(css("html"))
+    tab.scroll_by(css(floor), 0.0, 5000.0)
+  }
+
+  // The rest may take scrolling, but has to be within reach.
+  for target in [css(".reason.wall"), "Play again"] { tab.click(target) }
+  expect tab.is_visible("A new match")
 }
