@@ -82,6 +82,7 @@ All your tabs share one match. A move in a tab that has fallen behind only bring
 The page fits any window of at least **320 by 454**, or at least **568 by 320**. *In view* means wholly on screen and not covered.
 
 - While you place, your whole palace is in view with **Turn it**, **Place it here** and the desk's words. The page scrolls there when a present arrives, and again when you move it with a finger or the keys. **Send it** is in view once you've chosen a gift.
+- After a defeat, the loser's whole palace is in view with the slider and the reason for its attempt. The list of reasons, **Play again** and the letters may take scrolling.
 
 ### The network
 

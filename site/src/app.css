@@ -45,7 +45,6 @@ main :global(.floor) { scroll-margin-top: var(--room-above) }
   .court { padding: 0.6rem 0.7rem; --room-above: 0.5rem; --room-below: 18rem }
   main { display: flex; flex-wrap: wrap }
   main > :global(*) { flex: 1 1 100%; min-width: 0 }
-  main > :global(.realm) { flex-basis: 19rem }
 
   /* A floor is 1.26 times as wide as it's high, and shrinks until the desk can't cover it. */
   main :global(.floor) {
@@ -53,6 +52,9 @@ main :global(.floor) { scroll-margin-top: var(--room-above) }
     margin-inline: auto;
   }
 }
+
+/* Where there's room, the palaces share a row. */
+@media (width >= 41rem) { main > :global(.realm) { flex-basis: 40% } }
 
 /* The desk is smaller on a small phone. */
 @media (width < 40rem) and (height <= 34rem) { .court { --room-below: 15.5rem } }
@@ -62,19 +64,19 @@ main :global(.floor) { scroll-margin-top: var(--room-above) }
 
 /* In a short window that's wide enough, such as a phone held sideways, the desk has a side to itself. */
 @media (width < 62rem) and (height <= 34rem) and (aspect-ratio >= 5/4), (width >= 62rem) and (height < 31rem) {
-  .court { --room-below: 0.5rem }
-  .court:not(:has(:global(.final))) {
+  .court {
+    --room-below: 0.5rem;
     display: grid;
     grid-template-columns: minmax(0, 1fr) min(20rem, 48%);
     grid-template-areas: "top desk" "yours desk" "hers desk" "below desk";
     gap: 0.8rem;
   }
-  .court:not(:has(:global(.final))) header { grid-area: top; margin: 0 }
-  .court:not(:has(:global(.final))) main { display: contents }
+  header { grid-area: top; margin: 0 }
+  main { display: contents }
 }
 
 @media (width >= 62rem) and (height < 31rem) {
-  .court:not(:has(:global(.final))) {
+  .court {
     grid-template-columns: minmax(0, 1fr) minmax(0, 1fr) 20rem;
     grid-template-areas: "top top desk" "yours hers desk" "below below desk";
   }

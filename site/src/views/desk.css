@@ -33,9 +33,13 @@ footer { display: grid; grid-auto-flow: column; grid-auto-columns: 1fr; gap: 0.5
   .present :global(.gift-picture) { grid-row: span 2 }
 
   /* In a font that's too wide, the present's description scrolls, so that the desk keeps to its room. */
-  .desk:not(.final) { position: sticky; z-index: 2; bottom: 0.3rem; max-height: calc(var(--room-below) - 0.5rem) }
+  .desk { position: sticky; z-index: 2; bottom: 0.3rem; max-height: calc(var(--room-below) - 0.5rem) }
   .present { flex: 0 1 auto; overflow: hidden auto }
   .desk :global([role=status]) { flex: none }
+
+  /* A verdict is too long for that, so it follows the loser's palace, with Play again at its end. */
+  .final { position: static; max-height: none; reading-flow: flex-visual }
+  .final > button { order: 1 }
 }
 
 /* A small phone does without the picture, since the gift is on the floor or on its card. */
@@ -48,5 +52,5 @@ footer { display: grid; grid-auto-flow: column; grid-auto-columns: 1fr; gap: 0.5
 }
 
 @media (width < 62rem) and (height <= 34rem) and (aspect-ratio >= 5/4), (width >= 62rem) and (height < 31rem) {
-  .desk:not(.final) { top: 0.5rem; bottom: auto; align-self: start; max-height: calc(100svh - 1rem) }
+  .desk { position: sticky; top: 0.5rem; bottom: auto; align-self: start; max-height: calc(100svh - 1rem); overflow-y: auto }
 }
