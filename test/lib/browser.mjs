@@ -40,7 +40,7 @@ export async function withChromium(steps) {
   const exited = once(chromium, "exit")
   const send = connect(chromium.stdio[3], chromium.stdio[4])
   try {
-    await steps(address => openPage(send, address))
+    await steps((address, media = []) => openPage(send, address, media))
   } finally {
     await send("Browser.close")
     await exited
@@ -68,7 +68,7 @@ function connect(requests, replies) {
   }
 }
 
-async function openPage(sendToBrowser, address) {
+async function openPage(sendToBrowser, address, media) {
   const { browserContextId } = await sendToBrowser("Target.createBrowserContext")
   const { targetId } = await sendToBrowser("Target.createTarget", { url: "", browserContextId })
   const { sessionId } = await sendToBrowser("Target.attachToTarget", { targetId, flatten: true })
@@ -127,10 +127,10 @@ async function openPage(sendToBrowser, address) {
     await visit()
   }
 
-  await send("Emulation.setEmulatedMedia", { features: [stillness] })
+  await send("Emulation.setEmulatedMedia", { features: [stillness, ...media] })
   await send("Emulation.setDeviceMetricsOverride", {
     width: 1280, height: 800, deviceScaleFactor: 1, mobile: false,
   })
   await visit()
-  return { run, until, click, press, clickAt, openMatch }
+  return { send, run, until, click, press, clickAt, openMatch }
 }
