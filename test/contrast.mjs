@@ -64,3 +64,39 @@ testInEachTheme("the catalog marks the gift that's chosen", async page => {
   await page.click("Organ")
   assert.deepEqual(await marked(page, "#catalog [type=radio]"), ["Organ"])
 })
+
+// She has placed the cheese, and your harp has taken the whole dome when the giraffe arrives.
+const defeat = [
+  { send: "harp" }, { place: { gift: "harp", at: { x: 4, y: 3 }, rotation: "upright" } },
+  { send: "cheese" }, { place: { gift: "cheese", at: { x: 7, y: 5 }, rotation: "upright" } },
+  { send: "giraffe" },
+]
+
+// The options are found by what they are, so that any that's added to these screens is tried too.
+async function chooseEachOption(page, screen) {
+  const options = `${screen} :is([type=radio], [role=radio], [aria-pressed], [aria-selected])`
+  const namesOf = selector => page.run(
+    selector => [...document.querySelectorAll(selector)]
+      .map(option => option.ariaLabel ?? (option.closest("label") ?? option).textContent),
+    selector,
+  )
+
+  const chosen = ":is(:checked, [aria-checked=true], [aria-pressed=true], [aria-selected=true])"
+  const names = await namesOf(`${options}:not(:disabled)`)
+  assert.ok(names.length > 1)
+  for (const name of names) {
+    await page.click(name)
+    const expected = await namesOf(options + chosen)
+    assert.ok(expected.includes(name))
+    assert.deepEqual(await marked(page, options), expected)
+  }
+}
+
+testInEachTheme("on every screen, an option is marked exactly when it's chosen", async page => {
+  await page.openMatch({ plan: "summer", rival: "careless", seed: 1, moves: defeat })
+  await chooseEachOption(page, "main")
+  await page.openMatch({ plan: "summer", rival: "careless", seed: 1, moves: defeat.slice(0, 2) })
+  await chooseEachOption(page, "main")
+  await page.click("New match")
+  await chooseEachOption(page, "dialog")
+})
