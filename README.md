@@ -83,6 +83,7 @@ The page fits any window of at least **320 by 454**, or at least **568 by 320**.
 
 - While you place, your whole palace is in view with **Turn it**, **Place it here** and the desk's words. The page scrolls there when a present arrives, and again when you move it with a finger or the keys. **Send it** is in view once you've chosen a gift.
 - After a defeat, the loser's whole palace is in view with the slider and the reason for its attempt. The list of reasons, **Play again** and the letters may take scrolling.
+- With forced colors on, as in a high-contrast theme, whatever is chosen is marked in the theme's highlight color, wherever the focus is.
 
 ### The network
 

@@ -53,6 +53,12 @@ dialog h2 { margin: 0; color: var(--hers); font-size: 1.6rem; font-style: italic
   .toasts { --toasts-inset: 0 0.5rem auto auto }
 }
 
+/* Forced colors take away the shadow and the background that mark a chosen card. The outline is for the focus. */
+@media (forced-colors: active) {
+  label:has([type=radio]) { border: 4px solid Canvas }
+  label:has([type=radio]:checked) { border-color: Highlight }
+}
+
 @media (prefers-reduced-motion: reduce) {
   :root { scroll-behavior: auto }
   *, ::before, ::after { animation: none !important; transition: none !important }

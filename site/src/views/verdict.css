@@ -22,3 +22,7 @@ hgroup p { color: var(--ink); font-size: 1.05rem; font-weight: bold }
   .last-straw { display: none }
   .findings { order: 1; flex: none }
 }
+
+@media (forced-colors: active) {
+  .reason[aria-pressed=true] { background: Highlight; color: HighlightText }
+}
