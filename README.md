@@ -2,15 +2,14 @@
 
 A game in a web page. You and a rival queen exchange awkward presents, all of which must be displayed, until one palace has no acceptable place for the latest. Then the footmen show why, and the thank-you letters go out.
 
-Each turn, move your present over your palace and click to put it down. Right-click or press R to turn it. The arrow keys move it too, and Enter then puts it down. A finger works as well. Then choose something from the catalog, and send it back. The numbers on each gift count its places in each palace, and you can switch that advice off. **New match** offers three rivals and three floor plans, Classic or a numbered season, and who sends first. **Copy link** gives you a link that opens the same match for a friend. The match and your victories are kept in the browser.
+Each turn, move your present over your palace and click to put it down. Right-click or press the key that types R to turn it. The arrow keys move it too, and Enter then puts it down. A finger works as well. Then choose something from the catalog, and send it back. The numbers on each gift count its places in each palace, and you can switch that advice off. **New match** offers three rivals and three floor plans, Classic or a numbered season, and who sends first. **Copy link** gives you a link that opens the same match for a friend. The match and your victories are kept in the browser.
 
 It's written in Stet, whose pages are experimental. It has been tried only in Chromium. These commands need Node 22.15 or later.
 
-    stet run --watch    # serves it, and prints its address
-    stet test           # runs the tests, some of them in Chromium
-    stet test --scripts # also runs those in test/, on the built site
-    stet prove          # proves the claims
-    stet release        # writes the site to site/dist
+    stet run --watch       # serves it, and prints its address
+    stet test --scripts    # runs the tests, some of them in Chromium
+    stet prove             # proves the claims
+    stet release           # writes the site to site/dist
 
 ## The rules
 
@@ -79,7 +78,7 @@ All your tabs share one match. A move in a tab that has fallen behind only bring
 
 ### On screen
 
-The page fits any window of at least **320 by 454**, or at least **568 by 320**. *In view* means wholly on screen and not covered.
+The page fits any window of at least **320 by 454**, or at least **568 by 320**. *In view* means wholly on screen and not covered, though a toast about a link may lie over the top of the window until it goes or you close it.
 
 - While you place, your whole palace is in view with **Turn it**, **Place it here** and the desk's words. The page scrolls there when a present arrives, and again when you move it with a finger or the keys. **Send it** is in view once you've chosen a gift.
 - After a defeat, the loser's whole palace is in view with the slider and the reason for its attempt. The list of reasons, **Play again** and the letters may take scrolling.
@@ -87,7 +86,7 @@ The page fits any window of at least **320 by 454**, or at least **568 by 320**.
 
 ### The network
 
-Once the page has loaded, a match can be played to its end without the network. The rival thinks in a worker, whose script the page fetches. If that isn't ready by the end of her usual pause, she thinks on the page's own thread, which holds the page still meanwhile, and makes the same move. So she answers within ten seconds whatever the connection does, and never waits longer for a bad one.
+Once the page has loaded, a match can be played to its end without the network. The rival thinks in a worker, whose script the page fetches. If that isn't ready by the end of her usual pause, she thinks on the page's own thread, which holds the page still meanwhile, and makes the same move. So a bad connection doesn't delay her, and she answers within ten seconds.
 
 ## What's proved
 
@@ -137,7 +136,9 @@ The proofs stop at the edge of site/src/rules, leave out the carpet and the mark
 - That the rest of the page never crashes, which includes the carpet, the letters and the pictures.
 - That the page asks the rules the right question, and shows their answer. That includes the wording of objections and reasons, the counts and dots, the cards, the carpet and the other marks on a floor, when floor is shown as cut off, the squares that a gift is drawn on, the slider through a defeat, and the letters. No test checks that a drawing looks like its gift.
 - Which reason is given for a placement that has several faults, and the order of the reasons.
-- The mouse, touch, keys and buttons, keeping the match and your victories in the browser, playing in two tabs, and fitting a dozen windows, from a small phone's to a laptop's.
+- The mouse, touch, keys and buttons, keeping the match and your victories in the browser, and playing in two tabs.
+- What's in view, in some thirty windows, which include the smallest and those on both sides of each change of layout. Phones are emulated, and have Chromium's fonts and no on-screen keyboard.
+- That she plays the same match on six kinds of bad connection, and that what's chosen is marked in a light and a dark contrast theme. The scripts in test/ try these on the built site.
 - That the better rivals place their gifts better, which is checked in two positions.
 
 No rule of the game is left to a check at run time. Saved text is checked as it's read, and if it can't be read, a new match begins.
