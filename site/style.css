@@ -55,7 +55,7 @@ dialog h2 { margin: 0; color: var(--hers); font-size: 1.6rem; font-style: italic
 
 /* Forced colors take away the shadow and the background that mark a chosen card. The outline is for the focus. */
 @media (forced-colors: active) {
-  label:has([type=radio]) { border: 4px solid Canvas }
+  label:has([type=radio]) { margin: -3px; border: 3px solid Canvas }
   label:has([type=radio]:checked) { border-color: Highlight }
 }
 
