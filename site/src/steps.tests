@@ -46,6 +46,13 @@ pub fn point_at_square(tab: BrowserTab, palace: Str, x: Int, y: Int) {
   tab.point_at(palace, F64(20 + 40 * x), F64(20 + 40 * y))
 }
 
+// Clicks a square of your palace.
+pub fn click_square(tab: BrowserTab, x: Int, y: Int) {
+  point_at_square(tab, "Your palace", x, y)
+  tab.pointer_down()
+  tab.pointer_up()
+}
+
 pub fn press_keys(tab: BrowserTab, keys: Str) {
   for key in keys.words() { tab.press(key) }
 }

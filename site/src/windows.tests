@@ -14,10 +14,10 @@ pub const borderline: List<Extent> = [
   (992, 495), (992, 496),
 ]
 
-// A first visit, on a touch screen, where the buttons are at their largest.
-pub fn open_in(window: Extent) -> BrowserTab {
+// A first visit. It's usually on a touch screen, where the buttons are at their largest.
+pub fn open_in(window: Extent, has_touch_screen: Bool = true) -> BrowserTab {
   tab = open_blank_tab(browser: "{window.0} by {window.1}")
-  tab.add_touch_screen()
+  if has_touch_screen { tab.add_touch_screen() }
   tab.resize(window.0, window.1)
   tab.set_reduced_motion(true)
   tab.set_frame_rate(4)
@@ -47,4 +47,14 @@ fn holds(outer: BoundingBox, inner: BoundingBox) -> Bool {
 
 pub fn out_of_view(tab: BrowserTab, window: Extent, selectors: [Text]) -> List<Text> {
   selectors.filter(selector => not is_in_view(tab, window, selector))
+}
+
+pub fn is_left_of(tab: BrowserTab, left: Str, right: Str) -> Bool {
+  box = tab.bounding_box(css(left))
+  box.x + box.width <= tab.bounding_box(css(right)).x
+}
+
+pub fn is_above(tab: BrowserTab, upper: Str, lower: Str) -> Bool {
+  box = tab.bounding_box(css(upper))
+  box.y + box.height <= tab.bounding_box(css(lower)).y
 }

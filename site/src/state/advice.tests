@@ -53,6 +53,12 @@ test "the chamberlain warns of the gifts that you'd have no place for, unless he
   expect tab.count(css(".count, .fits, .fits-if-turned")) == 0
 }
 
+test "a dismissed chamberlain doesn't speak of green dots" {
+  tab = open_tab("/")
+  tab.click("Chamberlain’s advice")
+  expect status(tab) == "Courtesy forbids refusing. Find it a place in your palace."
+}
+
 test "a dismissed chamberlain doesn't give away the gift that would win" {
   tab = open_after(samples.eve_of_victory())
   tab.click("Parrot")
@@ -66,4 +72,12 @@ test "the chamberlain says when there's one gift that you have to get rid of" {
   moves =
     exchanging([put(:cheese, 4, 2), put(:chandelier, 3, 3), put(:ice_swan, 4, 3, rotation: :half)])
   expect status(open_after(moves)) == "You have no place for the giraffe. Send it before she does."
+}
+
+test "the chamberlain says when sending one gift away won't save you" {
+  tab = open_after(exchanging([put(:harp, 4, 3)]))
+  expect status(tab)
+    == "You have no place for the giraffe or the chandelier. Only a gift that she can’t place will save you."
+  tab.click("Giraffe")
+  expect status(tab) == "She has 11 places for it."
 }

@@ -2,7 +2,7 @@ import json
 import test_tabs { css, open_tab, wait }
 
 import ../rules/samples { exchanging, put }
-import ../steps { heading, held, open_after, place_giraffe, press_keys }
+import ../steps { heading, held, open_after, place_giraffe, press_keys, send, status }
 
 with test_tabs
 
@@ -33,6 +33,23 @@ test "she displays what you send, and sends something back" {
   expect held(tab) == "Holding: Chandelier at column 5, row 6"
   expect tab.texts(css(".gone .caption")) == ["Giraffe", "Organ", "Chandelier"]
   expect tab.texts(css(".gone i")) == ["sent to you", "sent to her", "sent to you"]
+}
+
+test "she pauses before each of her moves, and the desk says what she's doing" {
+  tab = open_tab("/")
+  place_giraffe(tab)
+  send(tab, "Organ")
+  for (title, words) in [
+    ("You have sent her an organ", "She is looking for somewhere to put it…"),
+    ("She has found it a place", "Now she is studying what’s left of your floor…"),
+  ] {
+    expect heading(tab) == title and status(tab) == words
+    wait(1100ms)
+    expect heading(tab) == title
+    wait(150ms)
+  }
+
+  expect heading(tab) == "She has sent you a chandelier"
 }
 
 test "a present can be placed again until you've sent one back" {

@@ -1,7 +1,7 @@
 import test_tabs { css, open_tab }
 
 import ../rules/samples { exchanging, put }
-import ../steps { heading, held, open_after, point_at_square, press_keys, status }
+import ../steps { click_square, heading, held, open_after, point_at_square, press_keys, status }
 
 with test_tabs
 
@@ -50,6 +50,19 @@ test "the mouse carries a present, turns it with its right button, and places it
   expect tab.count(css(".display")) == 0
   tab.double_click("Your palace")
   expect tab.name_of(css(".display")) == "Giraffe at column 4, row 3, turned 90°"
+}
+
+test "a click with Ctrl held only moves a present, and a plain click places it" {
+  set_time_limit(120s)
+  tab = open_tab("/")
+  tab.key_down("ctrl")
+  click_square(tab, 3, 3)
+  tab.key_up("ctrl")
+  expect held(tab) == "Holding: Giraffe at column 4, row 4" and status(tab) == "That will do."
+  expect tab.count(css(".display")) == 0
+
+  click_square(tab, 3, 3)
+  expect tab.name_of(css(".display")) == "Giraffe at column 4, row 4"
 }
 
 test "a press that's let go outside the palace places nothing, and nor does one on hers" {

@@ -29,10 +29,22 @@ test "a letter mentions the latest three gifts, and the loser blames her nearest
   expect hers[1].starts_with("As for the parrot, there has been an unpleasantness about the noise.")
 }
 
+test "a loser whose nearest miss had no path blames the furniture" {
+  expect open_after(samples.late_defeat())
+    .texts(css(".letter.you p"))[1]
+    .starts_with(
+      "As for the crocodile, my guests are not accustomed to climbing over the furniture."
+    )
+}
+
 test "a truce ends in letters too" {
   tab = open_after(samples.whole_catalog())
   expect heading(tab) == "An uneasy truce"
   expect tab.count(css(".display")) == 20 and tab.count(css(".letter")) == 2
+  news = "I am told that there is nothing left in the shops. I have ordered more shops."
+  farewell = "Yours, until the spring catalog,"
+  expect tab.texts(css(".letter p:last-of-type")) == [news, news]
+  expect tab.texts(css(".letter footer span:not(.seal)")) == [farewell, farewell]
 }
 
 test "the letters thank nobody for the heirloom, and the season's number still shows" {

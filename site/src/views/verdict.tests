@@ -50,6 +50,26 @@ test "the slider shows each position and rotation once, under the reason that it
   ]
 }
 
+test "the reasons for a defeat begin with the nearest miss" {
+  expect open_after(samples.late_defeat()).texts(css(".reason")) == [
+    "4 would leave a gift with no path",
+    "33 would miss the warmth",
+    "89 would be on another gift",
+    "126 would be in the wall",
+  ]
+}
+
+test "a reason shows its first attempt, which R turns and the arrows don't move" {
+  tab = open_after(samples.late_defeat())
+  tab.click(css(".reason:first-of-type"))
+  expect held(tab) == "Holding: Crocodile at column 2, row 4, turned 90°"
+  expect status(tab) == "There would be no path to the organ."
+  tab.press_in("Your palace", "right")
+  expect held(tab) == "Holding: Crocodile at column 2, row 4, turned 90°"
+  tab.press("r")
+  expect held(tab) == "Holding: Crocodile at column 2, row 4, turned 180°"
+}
+
 test "after a defeat, the footmen try each position until they're stopped" {
   tab = open_after(samples.defeat())
   expect heading(tab) == "Disgrace!" and tab.is_visible("You have no place for the giraffe.")
