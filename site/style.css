@@ -23,6 +23,10 @@
   --bad: #c01f2c;
 }
 
+/* Whatever belongs to a queen is in her house's color. */
+.you { --house: var(--yours) }
+.rival { --house: var(--hers) }
+
 body {
   --lattice: #ffffff06 0 1px, transparent 1px 28px;
   background:

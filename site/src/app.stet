@@ -2,6 +2,7 @@
 import widgets/toasts
 import widgets/tooltips
 
+import ./layouts
 import ./state/address
 import ./state/copier { BrowserCopier, Copier }
 import ./state/game
@@ -24,7 +25,7 @@ type Popup = guide | invitation
 live scene_of_action: Text = if game.is_your_choice {
   "catalog"
 } else {
-  "floor-{game.exchange.turn.name}"
+  copy Str(layouts.floor_id(game.exchange.turn))
 }
 
 // A window may not show everything at once, so it scrolls to where the next thing happens. In a

@@ -1,6 +1,7 @@
 // The keyboard's shortcuts.
 import widgets/shortcuts { Command }
 
+import ../layouts
 import ../rules/grid { Offset }
 import ./aim
 import ./game
@@ -34,7 +35,7 @@ pub fn press(event: KeyEvent) {
   }
 
   // Enter should now put the present down, and not press whichever button was last used.
-  floor = "floor-{game.exchange.turn.name}"
+  floor = layouts.floor_id(game.exchange.turn)
   Window.focus(floor)
   Window.scroll_into_view(floor)
 }

@@ -44,8 +44,6 @@ header label { width: auto; margin-left: auto; color: var(--paper); font-size: 0
 
 .counts { position: absolute; top: 0.25rem; right: 0.25rem; display: grid; gap: 0.15rem }
 .count { min-width: 1.55rem; padding-inline: 0.1rem; border-radius: 3px; background: color-mix(in srgb, var(--house) 14%, white); color: var(--house); font-size: 0.82rem; font-variant-numeric: lining-nums; line-height: 1.25rem; text-align: center }
-.you { --house: var(--yours) }
-.rival { --house: var(--hers) }
 .scarce { background: var(--house); color: white }
 .nowhere { box-shadow: 0 0 0 2px var(--gold); animation: alarm 700ms infinite alternate }
 @keyframes alarm { to { scale: 1.2 } }

@@ -1,6 +1,7 @@
 // A palace's floor, with the gifts that are on it and the one that's being held over it.
 import ../art/gift_art { GiftArt }
 import ../art/room { Door, Room }
+import ../layouts { floor_id }
 import ../rules/exchange { Queen }
 import ../rules/grid { Square }
 import ../rules/placement { Placement }
@@ -26,7 +27,7 @@ pub view Floor(queen: Queen) {
   <svg
     class="floor"
     class.active={@is_active}
-    id="floor-{queen.name}"
+    id={floor_id(queen)}
     viewBox={room.view_box}
     role="application"
     aria-label={if queen == :you { "Your palace" } else { "Her palace" }}
@@ -41,7 +42,7 @@ pub view Floor(queen: Queen) {
       @click_places = false
 
       // Scrolling any sooner would move the floor under the finger.
-      if @is_active and (event.touch or event.pen) { Window.scroll_into_view("floor-{queen.name}") }
+      if @is_active and (event.touch or event.pen) { Window.scroll_into_view(floor_id(queen)) }
     }
     on.contextmenu={
       if not @is_active { return }

@@ -15,8 +15,7 @@
   animation: deliver 700ms ease-out backwards;
 }
 
-.you { --house: var(--yours) }
-.rival { --house: var(--hers); animation-delay: 250ms }
+.rival { animation-delay: 250ms }
 @keyframes deliver { from { translate: 0 2rem; opacity: 0 } }
 
 h2 { margin: 0; color: var(--house); font-size: 1.3rem; font-weight: normal }

@@ -1,5 +1,5 @@
-.you { grid-area: yours; --house: var(--yours) }
-.rival { grid-area: hers; --house: var(--hers) }
+.you { grid-area: yours }
+.rival { grid-area: hers }
 
 header { display: flex; align-items: center; gap: 0.7rem; height: 4.25rem; margin-bottom: 0.3rem }
 .rival header { flex-direction: row-reverse; text-align: right }
