@@ -1,8 +1,9 @@
 @import "stet/look";
+@import "./src/layouts.css";
 
 @palette { color: #9c2338; gray: warm }
 
-/* Each view's own styles are beside it, in src/. */
+/* Each view's own styles are beside it, in src/, and layouts.css arranges the views in the window. */
 :root {
   color-scheme: light;
   scroll-behavior: smooth;
@@ -52,10 +53,6 @@ dialog h2 { margin: 0; color: var(--hers); font-size: 1.6rem; font-style: italic
 /* At the bottom, a toast would cover the catalog, or the desk's buttons on a phone. */
 .toasts { --toasts-inset: 3rem 1rem auto auto }
 .toast { background: var(--paper); color: var(--ink) }
-
-@media (width < 62rem) {
-  .toasts { --toasts-inset: 0 0.5rem auto auto }
-}
 
 /* Forced colors take away the shadow and the background that mark a chosen card. The outline is for the focus. */
 @media (forced-colors: active) {

@@ -1,5 +1,3 @@
-.catalog { grid-area: below }
-
 header { display: flex; flex-wrap: wrap; align-items: baseline; gap: 0 1rem; margin-bottom: 0.35rem }
 h2 { margin: 0; color: var(--gold); font-size: 1.1rem; font-style: italic; font-weight: normal }
 
@@ -56,19 +54,4 @@ header label { width: auto; margin-left: auto; color: var(--paper); font-size: 0
 @media (width < 76rem) {
   .entry { padding-top: 1.1rem; font-size: 0.85rem }
   .emblems { grid-auto-flow: column }
-}
-
-@media (width < 62rem) {
-  .entries { grid-template-columns: repeat(5, minmax(0, 1fr)) }
-}
-
-@media (width < 32rem) {
-  .entries { grid-template-columns: repeat(4, minmax(0, 1fr)) }
-  .entry { padding-top: 1.5rem }
-  .entry :global(.gift-picture) { width: 3.4rem; height: 3.4rem; justify-self: start }
-}
-
-/* The desk takes half the width of a phone that's held sideways. */
-@media (width < 62rem) and (height <= 34rem) and (aspect-ratio >= 5/4), (width >= 62rem) and (height < 31rem) {
-  .entries { grid-template-columns: repeat(auto-fill, minmax(5.5rem, 1fr)) }
 }

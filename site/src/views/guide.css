@@ -13,7 +13,3 @@ dd small { float: right; clear: right; margin-left: 1rem; color: var(--faded-ink
 footer { display: flex; flex-wrap: wrap; align-items: center; gap: 0.6rem 2rem; margin: 0 }
 footer p { flex: 1 1 18rem; margin: 0 }
 button { display: flex; margin: 0 0 0 auto }
-
-@media (width < 62rem) {
-  dd small { display: block; float: none; margin: 0 }
-}

@@ -1,4 +1,4 @@
-.post { grid-area: below; display: grid; grid-template-columns: repeat(auto-fit, minmax(min(22rem, 100%), 1fr)); gap: 1.25rem; margin-top: 0.3rem }
+.post { display: grid; grid-template-columns: repeat(auto-fit, minmax(min(22rem, 100%), 1fr)); gap: 1.25rem; margin-top: 0.3rem }
 
 .letter {
   position: relative;
@@ -25,7 +25,3 @@ b { color: var(--house); font-size: 1.4rem; font-weight: normal }
 
 .seal { display: grid; place-items: center; width: 2.5rem; height: 2.5rem; border-radius: 48% 52% 45% 55%; background: var(--house); box-shadow: inset 0 0 0 4px #0003, 0 1px 3px #0008; color: #fffc; rotate: -12deg }
 .icicles { position: absolute; inset: 0 0 auto; width: 100%; height: 1.6rem; fill: #e6f6ff; stroke: #8cc0e0; stroke-width: 0.7 }
-
-@media (width < 62rem) {
-  .post { order: 3 }
-}

@@ -17,12 +17,6 @@ hgroup p { color: var(--ink); font-size: 1.05rem; font-weight: bold }
 
 .stepper { display: grid; grid-template-columns: auto minmax(0, 1fr) 4.6rem; align-items: center; gap: 0.5rem }
 
-/* In a small window, the slider and its reason come before the list, so that they're in view with the palace. */
-@media (width < 62rem), (height < 31rem) {
-  .last-straw { display: none }
-  .findings { order: 1; flex: none }
-}
-
 @media (forced-colors: active) {
   .reason[aria-pressed=true] { background: Highlight; color: HighlightText }
 }
