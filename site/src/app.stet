@@ -22,19 +22,18 @@ const time_to_settle = 500ms
 
 type Popup = guide | invitation
 
-live scene_of_action: Text = if game.is_your_choice {
+live scene_of_action: HtmlName = if game.is_your_choice {
   "catalog"
 } else {
-  copy Str(layouts.floor_id(game.exchange.turn))
+  layouts.floor_id(game.exchange.turn)
 }
 
-// A window may not show everything at once, so it scrolls to where the next thing happens. In a
-// large one the catalog is just below the palaces, and it's left to you to go there.
+// A window may not show everything at once, so it scrolls to where the next thing happens. With the
+// desk between the palaces, the catalog is just below them, and it's left to you to go there.
 task follow_the_action {
   restart on @scene_of_action, game.delivery
 
-  is_large = Window.matches_media("(width >= 62rem) and (height >= 31rem)")
-  if is_large and game.is_your_choice { return }
+  if layouts.is_desk_between() and game.is_your_choice { return }
   await sleep(time_to_settle)
   Window.scroll_into_view(@scene_of_action)
 }

@@ -9,6 +9,7 @@ The last two are both "compact". After the layouts come adjustments to some size
 
 Each view's own sheet says how it looks, and has a media query only for a size that no other view
 cares about. The selectors here begin with .court, so that they outrank those sheets.
+layouts.stet finds a query by the title just above it.
 */
 
 /* Every layout */
