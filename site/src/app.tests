@@ -1,8 +1,8 @@
-import test_tabs { css, open_tab, wait }
+import test_tabs { BrowserTab, css, open_tab, wait }
 
 import ./rules/gifts { Demand, Habit }
 import ./rules/samples
-import ./steps { open_after }
+import ./steps { begin_match, open_after, send }
 
 with test_tabs
 
@@ -60,53 +60,48 @@ test "in half of a laptop's screen, the desk doesn't hide the door, where the pr
 test "a whole match can be played by following the dots" {
   set_time_limit(300s)
   tab = open_tab("/")
-  for target in ["New match", "Brunhilde", "Winter Palace", "Begin"] { tab.click(target) }
-  var placed = 0
-  while tab.count(css(".letter")) == 0 {
-    for _ in 0..3 {
-      if tab.count(css(".fits")) == 0 { tab.press("r") }
-    }
-
-    click_first_dot(tab)
-    placed += 1
-    expect tab.count(css("#floor-you .display")) == placed
-    tab.click(tab.texts(css(".entry:not(.gone) .caption"))[0])
-    tab.click("Send it")
-    wait(3s)
-  }
-
-  expect placed >= 2 and tab.is_visible("All 252 positions and rotations fail:")
+  begin_match(tab, ["Brunhilde", "Winter Palace"])
+  play_until_a_defeat(tab)
 }
 
 test "a whole season can be played, with you sending first" {
   set_time_limit(300s)
   tab = open_after([], plan: :folly, rival: :merciless, season: 999, first_sender: :you)
   heirloom = tab.name_of(css("#floor-you .display"))
-  var placed = 0
-  loop {
-    steps.send(tab, tab.texts(css(".entry:not(.gone) .caption"))[0])
-    wait(3s)
-    if tab.count(css(".letter")) > 0 { break }
-    for _ in 0..3 {
-      if tab.count(css(".fits")) == 0 { tab.press("r") }
-    }
-
-    click_first_dot(tab)
-    placed += 1
-    expect tab.count(css("#floor-you .display")) == 1 + placed
-  }
-
-  expect placed >= 2 and tab.is_visible("All 252 positions and rotations fail:")
+  send_first_gift(tab)
+  play_until_a_defeat(tab, heirlooms: 1)
   expect tab.count(css(".display[aria-label='{heirloom}']")) == 2 and tab.is_visible("Season 999")
 }
 
-fn click_first_dot(tab: test_tabs.BrowserTab) {
+fn play_until_a_defeat(tab: BrowserTab, heirlooms: Int = 0) {
+  var placed = 0
+  while tab.count(css(".letter")) == 0 {
+    place_on_first_dot(tab)
+    placed += 1
+    expect tab.count(css("#floor-you .display")) == heirlooms + placed
+    send_first_gift(tab)
+  }
+
+  expect placed >= 2 and tab.is_visible("All 252 positions and rotations fail:")
+}
+
+fn place_on_first_dot(tab: BrowserTab) {
+  for _ in 0..3 {
+    if tab.count(css(".fits")) == 0 { tab.press("r") }
+  }
+
   transform = tab.attribute(css("circle:nth-child(1 of .fits)"), "transform") else ""
   point = transform.replace("translate(", "").replace(")", "").words().list()
   [x, y] = point.filter_map(number => number.to_float()) else panic("a dot has a position")
   tab.point_at("Your palace", x, y)
   tab.pointer_down()
   tab.pointer_up()
+}
+
+// Sends the first gift that's left in the catalog, and waits for her answer.
+fn send_first_gift(tab: BrowserTab) {
+  send(tab, tab.texts(css(".entry:not(.gone) .caption"))[0])
+  wait(3s)
 }
 
 test "clicking about at random breaks nothing" {

@@ -6,7 +6,20 @@ import ./rules/exchange { Move, Queen }
 import ./rules/plans { Plan }
 import ./rules/record { Record }
 import ./rules/rival { Rival }
+import ./rules/samples { record_of }
 import ./rules/seasons { Season }
+
+pub const page_address = "https://page.test/"
+pub const warning = "This ends the match that you’re playing."
+
+pub fn stored_match(tab: BrowserTab) -> Record {
+  json.decode<Record>(tab.stored(:local, "match") else "")
+}
+
+// Saves a match as another tab would. A tab that doesn't hear of it falls behind.
+pub fn store_match(tab: BrowserTab, record: Record, is_heard: Bool = true) {
+  tab.store(:local, "match", json.encode(record), is_heard: is_heard)
+}
 
 // Opens the page on a match, after these moves.
 pub fn open_after(
@@ -17,28 +30,14 @@ pub fn open_after(
   first_sender: Queen = :rival,
 ) -> BrowserTab {
   tab = open_tab("/")
-  tab.store(:local, "match", json.encode(Record {
-    plan,
-    rival,
-    seed: 1,
-    moves,
-    season,
-    first_sender,
-  }))
-
+  store_match(tab, record_of(moves, plan: plan, rival: rival, season: season, first_sender: first_sender))
   tab.reload()
   tab
 }
 
 // Puts another match in place of the page's, as a second tab might, and lets the page settle.
 pub fn switch_to(tab: BrowserTab, moves: [Move]) {
-  tab.store(:local, "match", json.encode(Record {
-    plan: :summer,
-    rival: :careless,
-    seed: 1,
-    moves,
-  }))
-
+  store_match(tab, record_of(moves))
   wait(1s)
 }
 
@@ -63,16 +62,17 @@ pub fn heading(tab: BrowserTab) -> Text { tab.texts(css(".desk h2")).join("") }
 pub fn status(tab: BrowserTab) -> Text { tab.texts(css(".desk [role=status]")).join("") }
 pub fn held(tab: BrowserTab) -> Text { tab.name_of(css(".held")) }
 
-pub fn begin_match(tab: BrowserTab, choices: [Str]) {
+pub fn begin_match(tab: BrowserTab, choices: [Str], season: Str? = none) {
   tab.click("New match")
   for choice in choices { tab.click(choice) }
+  if season is some(number) { tab.type("Season number", number) }
   tab.click("Begin")
 }
 
 // Whether New match says that it would end the match.
 pub fn is_warned(tab: BrowserTab) -> Bool {
   tab.click("New match")
-  has_warning = tab.is_visible("This ends the match that you’re playing.")
+  has_warning = tab.is_visible(warning)
   tab.click("Cancel")
   has_warning
 }

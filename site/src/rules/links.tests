@@ -1,6 +1,6 @@
 const winter = Choices { season: 7, plan: :winter, rival: :merciless, first_sender: :you }
 
-test "every word of a link is the ticket's" {
+test "a link has the words that README.md gives for each choice" {
   (choices, query) = each(
     (winter, "season=7&plan=winter&rival=brunhilde&first=you"),
     (

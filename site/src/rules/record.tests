@@ -1,8 +1,6 @@
-import ./samples { put }
+import ./samples { put, record_of }
 
 const giraffe = put(:giraffe, 3, 3)
-
-fn record_of(moves: [Move]) -> Record { Record { plan: :summer, rival: :careless, seed: 1, moves } }
 
 test "a new match keeps its settings, and has her first present at your door" {
   (plan, rival) = (each(Plan.all), each(Rival.all))
@@ -70,7 +68,7 @@ test "if you send first, the turns are the other way round, and there's nothing 
   }
 }
 
-fn yours_first(moves: [Move]) -> Record { Record { ..record_of(moves), first_sender: :you } }
+fn yours_first(moves: [Move]) -> Record { record_of(moves, first_sender: :you) }
 
 // Season 999 has the portrait for its heirloom, and the cake is sold out.
 test "a saved move that sends the heirloom or a sold-out gift is passed over" {

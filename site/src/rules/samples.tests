@@ -1,8 +1,11 @@
-// Placements and whole matches for the other tests to use. They're all in the Summer Palace.
-import ./exchange { Exchange, Move }
+// Placements and whole matches for the other tests to use. They're made for the Summer Palace.
+import ./exchange { Exchange, Move, Queen }
 import ./gifts { Gift }
 import ./grid { Column, Rotation, Row, Square }
 import ./placement { Placement }
+import ./plans { Plan }
+import ./record { Record }
+import ./rival { Rival }
 import ./seasons { Season }
 
 pub fn put(gift: Gift, x: Column, y: Row, rotation: Rotation = :upright) -> Placement {
@@ -18,6 +21,21 @@ pub fn after(moves: [Move], season: Season? = none) -> Exchange {
   var exchange = Exchange(:summer, season: season)
   for move in moves { expect exchange.play(move) }
   exchange
+}
+
+pub fn record_of(
+  moves: [Move],
+  plan: Plan = :summer,
+  rival: Rival = :careless,
+  season: Season? = none,
+  first_sender: Queen = :rival,
+) -> Record {
+  Record { plan, rival, seed: 1, moves, season, first_sender }
+}
+
+// A match that's under way, with a rival and a seed of its own.
+pub fn another_tabs_match() -> Record {
+  Record { ..record_of(eve_of_victory(), rival: :shrewd), seed: 2 }
 }
 
 // With great care, two queens can display the whole catalog between them.

@@ -1,16 +1,16 @@
 import json
 import test_tabs { BrowserTab, css, open_blank_tab, open_tab, wait }
 
-import ../rules/record { Record }
 import ../rules/samples
-import ../steps { cards_saying, heading, held, is_warned, open_after, send }
+import ../steps {
+  cards_saying, heading, held, is_warned, open_after, page_address, send, store_match, stored_match,
+  warning,
+}
 
 with test_tabs
 
-const page = "https://page.test/"
 const winter = "?season=7&plan=winter&rival=brunhilde&first=you"
 const unreadable = "That link can’t be read."
-const warning = "This ends the match that you’re playing."
 
 fn copy_link(tab: BrowserTab) -> Text? {
   tab.click("Copy link")
@@ -23,7 +23,7 @@ fn all_saved(tab: BrowserTab) -> List<(Text, Text?)> {
 
 // The page gives no count for the present in hand, so this works it out from what's saved.
 fn places_for_present(tab: BrowserTab) -> Int {
-  exchange = json.decode<Record>(tab.stored(:local, "match") else "").replay()
+  exchange = stored_match(tab).replay()
   exchange.yours.places_for(exchange.phase.present() else panic("you hold a present")).size
 }
 
@@ -49,7 +49,7 @@ test "a link's match goes on like any other, through Copy link and a reload" {
   wait(3s)
   (present, saved) = (held(tab), all_saved(tab))
   expect heading(tab).starts_with("She has sent you") and is_warned(tab)
-  expect copy_link(tab) == page + winter and held(tab) == present
+  expect copy_link(tab) == page_address + winter and held(tab) == present
 
   tab.reload()
   expect tab.count(css("dialog")) == 0 and held(tab) == present and all_saved(tab) == saved
@@ -68,7 +68,7 @@ test "a link may be shuffled and added to, and is copied in its own form" {
   expect tab.is_visible("Season 1") and tab.is_visible("Queen Hortensia")
   expect cards_saying(tab, "heirloom") == ["Python"]
   expect heading(tab) == "She has sent you a tapestry" and places_for_present(tab) == 7
-  expect copy_link(tab) == "{page}?season=1&plan=folly&rival=hortensia&first=her"
+  expect copy_link(tab) == "{page_address}?season=1&plan=folly&rival=hortensia&first=her"
 }
 
 test "a link that's copied in one browser gives the same four choices in a new one" {
@@ -84,7 +84,7 @@ test "a link that's copied in one browser gives the same four choices in a new o
   tab.click("Begin")
 
   link = copy_link(tab) else ""
-  friend = open_tab(link.replace(page, "/"), browser: "friend")
+  friend = open_tab(link.replace(page_address, "/"), browser: "friend")
   expect friend.texts(css(".season")) == tab.texts(css(".season"))
   friend.click("New match")
   expect choices.all(choice => friend.is_checked(choice))
@@ -114,7 +114,7 @@ test "a link that can't be read says so, and the page is a first visit's" {
   wait(1m)
   expect tab.is_visible(unreadable) and tab.count(css("dialog")) == 0 and all_saved(tab).is_empty()
   expect held(tab) == "Holding: Giraffe at column 5, row 5"
-  expect copy_link(tab) == "{page}?season=classic&plan=summer&rival=philippa&first=her"
+  expect copy_link(tab) == "{page_address}?season=classic&plan=summer&rival=philippa&first=her"
   tab.reload()
   expect not tab.is_visible(unreadable)
 }
@@ -181,8 +181,8 @@ test "a link goes on asking if your match ends meanwhile, and warns again of one
   wait(3s)
   expect tab.is_visible("Keep my match") and not tab.is_visible(warning)
 
-  newer = Record { plan: :summer, rival: :shrewd, seed: 2, moves: samples.eve_of_victory() }
-  tab.store(:local, "match", json.encode(newer), is_heard: false)
+  newer = samples.another_tabs_match()
+  store_match(tab, newer, is_heard: false)
   tab.click("Begin")
   expect tab.stored(:local, "match") == json.encode(newer) and tab.is_visible(warning)
   tab.click("Begin")
@@ -203,14 +203,7 @@ test "a link opens when the last match is unreadable, or the browser won't save"
 
 test "a victory that was saved but not yet noted survives a link" {
   tab = open_blank_tab()
-  moves = samples.eve_of_victory() + [:send(:parrot)]
-  tab.store(:local, "match", json.encode(Record {
-    plan: :summer,
-    rival: :careless,
-    seed: 1,
-    moves,
-  }))
-
+  store_match(tab, samples.record_of(samples.eve_of_victory() + [:send(:parrot)]))
   tab.visit("/?season=classic&plan=folly&rival=philippa&first=her")
   tab.click("New match")
   expect tab.count(css(".honor")) == 1 and tab.is_visible(css(".honor.summer"))

@@ -2,11 +2,10 @@ import json
 import test_tabs { css, open_tab, wait }
 
 import ../rules/samples { exchanging, put }
-import ../steps { heading, held, open_after, place_giraffe, press_keys, send, status }
+import ../steps { heading, held, open_after, place_giraffe, press_keys, send, status, store_match, stored_match, warning }
 
 with test_tabs
 
-const warning = "This ends the match that you’re playing."
 
 test "nothing can be sent until the present is placed, and then only what hasn't been sent" {
   tab = open_tab("/")
@@ -99,16 +98,12 @@ test "two tabs show one match, and she moves just once between them" {
   expect stored_match(first).moves.size == 5
 }
 
-fn stored_match(tab: test_tabs.BrowserTab) -> Record {
-  json.decode<Record>(tab.stored(:local, "match") else "")
-}
-
 test "a tab that missed another's move can't unsend the gift, or send a second" {
   tab = open_after(exchanging([put(:giraffe, 3, 3)]))
   tab.click("Cake")
   var newer = stored_match(tab)
   newer.moves.push(:send(:organ))
-  tab.store(:local, "match", json.encode(newer), is_heard: false)
+  store_match(tab, newer, is_heard: false)
 
   tab.click(each("Place again", "Send it"))
   expect stored_match(tab) == newer
@@ -118,7 +113,7 @@ test "a tab that missed another's move can't unsend the gift, or send a second" 
 test "a rival who missed the start of a new match makes no move in it" {
   tab = open_after(exchanging([put(:giraffe, 3, 3)]) + [:send(:organ)])
   newer = Record(:summer, :careless, 2)
-  tab.store(:local, "match", json.encode(newer), is_heard: false)
+  store_match(tab, newer, is_heard: false)
   wait(5s)
   expect stored_match(tab) == newer
   expect heading(tab) == "She has sent you a giraffe"
@@ -126,8 +121,8 @@ test "a rival who missed the start of a new match makes no move in it" {
 
 test "a tab that still shows an old defeat warns before it ends another tab's match" {
   tab = open_after(samples.defeat())
-  newer = Record { plan: :summer, rival: :shrewd, seed: 2, moves: samples.eve_of_victory() }
-  tab.store(:local, "match", json.encode(newer), is_heard: false)
+  newer = samples.another_tabs_match()
+  store_match(tab, newer, is_heard: false)
   for target in ["Play again", "Begin"] { tab.click(target) }
   expect stored_match(tab) == newer and tab.is_visible(warning)
 
@@ -139,16 +134,16 @@ test "a tab that still shows an old defeat warns before it ends another tab's ma
 test "whatever is pressed in a tab that's out of date, a match is lost only after a warning" {
   set_time_limit(120s)
   moves = samples.defeat()[..each(1, 2, 3, 4, 5)]
-  newer = Record { plan: :summer, rival: :shrewd, seed: 2, moves: samples.eve_of_victory() }
+  newer = samples.another_tabs_match()
   tab = open_after(moves)
   older = stored_match(tab)
   for button in tab.texts(css("button")).filter(label => not label.is_empty()) {
-    tab.store(:local, "match", json.encode(older))
+    store_match(tab, older)
     tab.reload()
     if tab.is_visible("Place it here") { tab.press("up") }
     if tab.is_visible("Send it") { tab.click("Cake") }
 
-    tab.store(:local, "match", json.encode(newer), is_heard: false)
+    store_match(tab, newer, is_heard: false)
     tab.click(css("button", text: button))
     was_warned = tab.is_visible(warning)
     if tab.is_visible("Begin") { tab.click("Begin") }
@@ -231,7 +226,7 @@ test "a save with an impossible season is unreadable, so a Classic match begins"
 test "a tab that missed your first gift warns before it ends that match" {
   tab = open_after([], season: 999, first_sender: :you)
   newer = Record { ..stored_match(tab), moves: [:send(:harp)] }
-  tab.store(:local, "match", json.encode(newer), is_heard: false)
+  store_match(tab, newer, is_heard: false)
   steps.begin_match(tab, [])
   expect stored_match(tab) == newer and tab.is_visible(warning)
 }

@@ -1,10 +1,9 @@
 import json
 import test_tabs { css, open_tab, wait }
 
-import ../rules/record { Record }
 import ../rules/samples { put }
 import ../steps {
-  begin_match, cards_saying, heading, held, is_warned, open_after, place_giraffe, press_keys, send,
+  begin_match, cards_saying, heading, held, is_warned, open_after, place_giraffe, press_keys, send, store_match, warning,
 }
 import ../windows { extremes, is_in_view, open_in }
 
@@ -25,7 +24,7 @@ test "a new match that's canceled changes nothing, and its keys don't reach the 
   tab = open_after(samples.eve_of_victory()[..13])
   before = held(tab)
   tab.click("New match")
-  expect tab.is_visible("This ends the match that you’re playing.")
+  expect tab.is_visible(warning)
   tab.click("Brunhilde")
   press_keys(tab, "r up escape")
   expect tab.is_visible("Queen Philippa") and held(tab) == before
@@ -36,11 +35,11 @@ test "a new match that's canceled changes nothing, and its keys don't reach the 
 test "a match isn't under way until you've placed something, whatever else was saved" {
   tab = open_after([:send(:giraffe), :send(:cake)])
   tab.click("New match")
-  expect tab.is_visible("Begin") and not tab.is_visible("This ends the match that you’re playing.")
+  expect tab.is_visible("Begin") and not tab.is_visible(warning)
   tab.click("Cancel")
   place_giraffe(tab)
   tab.click("New match")
-  expect tab.is_visible("This ends the match that you’re playing.")
+  expect tab.is_visible(warning)
 }
 
 test "a victory is remembered for that rival and that palace, and a defeat isn't one" {
@@ -120,23 +119,16 @@ test "New match opens on who sent first, which a reload and another tab both kno
   expect heading(other) == "She has sent you a giraffe"
 }
 
-fn begin_season(tab: test_tabs.BrowserTab, number: Str, choices: [Str]) {
-  tab.click("New match")
-  for choice in choices { tab.click(choice) }
-  tab.type("Season number", number)
-  tab.click("Begin")
-}
-
 test "a season starts fairly, and a friend gets the same deal against any rival" {
   set_time_limit(120s)
   (tab, friend) = (open_tab("/"), open_tab("/", browser: "friend"))
-  begin_season(tab, "7", ["Winter Palace", "Philippa", "You send first"])
+  begin_match(tab, ["Winter Palace", "Philippa", "You send first"], season: "7")
   counts = tab.texts(css(".entry .you")).filter_map(count => count.to_int())
   expect counts.size == 15 and counts.all(count => count >= 3)
   expect tab.texts(css(".entry .rival")) == tab.texts(css(".entry .you"))
   expect not is_warned(tab) and not tab.is_visible("Place again")
 
-  begin_season(friend, "7", ["Winter Palace", "Brunhilde"])
+  begin_match(friend, ["Winter Palace", "Brunhilde"], season: "7")
   for page in [tab, friend] {
     expect page.is_visible("Season 7") and cards_saying(page, "heirloom") == ["Peacock"]
     expect cards_saying(page, "sold out") == ["Harp", "Orange tree", "Portrait", "Parrot"]
@@ -174,7 +166,7 @@ test "the first and last seasons begin, and New match then opens on them" {
   set_time_limit(120s)
   (typed, number) = each(("1", "1"), ("999", "999"), (" 042 ", "42"))
   (tab, other) = (open_tab("/"), open_tab("/"))
-  begin_season(tab, typed, [])
+  begin_match(tab, [], season: typed)
   tab.reload()
   expect tab.is_visible("Season {number}") and other.is_visible("Season {number}")
   tab.click("New match")
@@ -199,7 +191,7 @@ test "any season can be drawn, except the one that you have" {
   expect drawn.size == 998 and not drawn.has(7)
 }
 
-const the_warning = "dialog [role=alert]:not(.mistake)"
+const warning_in_dialog = "dialog [role=alert]:not(.mistake)"
 
 test "in a short window, the warning is in view before Enter ends a match" {
   set_time_limit(120s)
@@ -208,8 +200,8 @@ test "in a short window, the warning is in view before Enter ends a match" {
   place_giraffe(tab)
   for target in ["New match", "Season number"] { tab.click(target) }
   tab.press("7")
-  expect tab.texts(css(the_warning)) == ["This ends the match that you’re playing."]
-  expect is_in_view(tab, window, the_warning)
+  expect tab.texts(css(warning_in_dialog)) == [warning]
+  expect is_in_view(tab, window, warning_in_dialog)
   tab.press("enter")
   expect tab.is_visible("Season 7")
 }
@@ -230,7 +222,7 @@ test "in a short window, one Enter begins a season if there's no match to lose" 
   set_time_limit(120s)
   tab = open_in((844, 390))
   for target in ["New match", "Season number"] { tab.click(target) }
-  expect tab.count(css(the_warning)) == 0
+  expect tab.count(css(warning_in_dialog)) == 0
   press_keys(tab, "7 enter")
   expect tab.is_visible("Season 7") and tab.count(css("dialog")) == 0
 }
@@ -248,15 +240,15 @@ test "in any window, a dialog that could end your match has its warning in view 
       tab.click("New match")
     }
 
-    expect is_in_view(tab, window, the_warning)
+    expect is_in_view(tab, window, warning_in_dialog)
     for _ in 1..tab.count(css("dialog :is(button, input:checked, #season-number)")) {
       tab.press("tab")
-      expect is_in_view(tab, window, the_warning)
+      expect is_in_view(tab, window, warning_in_dialog)
     }
 
     for distance in [-2000.0, 2000.0] {
       tab.scroll_by(css("dialog"), 0.0, distance)
-      expect is_in_view(tab, window, the_warning)
+      expect is_in_view(tab, window, warning_in_dialog)
     }
   }
 }
@@ -265,21 +257,20 @@ test "in any window, whatever stops Enter from beginning a match is then in view
   set_time_limit(120s)
   window = each(extremes)
   tab = open_in(window)
-  newer =
-    json.encode(Record { plan: :summer, rival: :shrewd, seed: 2, moves: samples.eve_of_victory() })
+  newer = samples.another_tabs_match()
   tab.click("New match")
   expect tab.is_focused("Philippa")
-  tab.store(:local, "match", newer, is_heard: false)
+  store_match(tab, newer, is_heard: false)
   tab.press("enter")
-  expect is_in_view(tab, window, the_warning)
+  expect is_in_view(tab, window, warning_in_dialog)
 
   // The same refusal has to be brought back each time, from wherever the dialog has been scrolled.
   tab.type("Season number", "0")
   for control in ["Season number", "Philippa", "She sends first", "Begin"] {
     tab.press_in(control, "enter")
     wait(1s)
-    expect [".mistake", "#season-number", the_warning].all(it => is_in_view(tab, window, it))
+    expect [".mistake", "#season-number", warning_in_dialog].all(it => is_in_view(tab, window, it))
   }
 
-  expect tab.stored(:local, "match") == newer
+  expect tab.stored(:local, "match") == json.encode(newer)
 }

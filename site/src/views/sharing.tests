@@ -1,19 +1,18 @@
 import test_tabs { css, open_tab }
 
 import ../rules/samples
-import ../steps { begin_match, heading, held, open_after, press_keys }
+import ../steps { begin_match, heading, held, open_after, page_address, press_keys }
 
 with test_tabs
 
 const copied = "Link copied."
-const page = "https://page.test/"
 
 test "on a first visit, Copy link copies the Classic match, and says so" {
   tab = open_tab("/")
   expect not tab.is_visible(copied)
   tab.click("Copy link")
   expect tab.is_visible(copied) and tab.count(css("dialog")) == 0
-  expect tab.copied() == "{page}?season=classic&plan=summer&rival=philippa&first=her"
+  expect tab.copied() == "{page_address}?season=classic&plan=summer&rival=philippa&first=her"
   expect held(tab) == "Holding: Giraffe at column 5, row 5" and tab.stored_keys(:local).is_empty()
 }
 
@@ -21,7 +20,8 @@ test "a link keeps the page's path, and nothing that came after it" {
   tab = open_tab("/index.html?from=chat#top")
   begin_match(tab, ["Hortensia", "The Folly", "You send first"])
   tab.click("Copy link")
-  expect tab.copied() == "{page}index.html?season=classic&plan=folly&rival=hortensia&first=you"
+  expect tab.copied()
+    == "{page_address}index.html?season=classic&plan=folly&rival=hortensia&first=you"
 }
 
 // The stages are placing, choosing, her placing, her choosing and your defeat.
@@ -30,7 +30,7 @@ test "a link can be copied at every stage, which changes nothing in the match" {
   tab = open_after(samples.defeat()[..each(1, 2, 3, 4, 5)], rival: :shrewd)
   before = (tab.stored(:local, "match"), heading(tab))
   tab.click("Copy link")
-  expect tab.copied() == "{page}?season=classic&plan=summer&rival=hortensia&first=her"
+  expect tab.copied() == "{page_address}?season=classic&plan=summer&rival=hortensia&first=her"
   expect (tab.stored(:local, "match"), heading(tab)) == before and tab.address() == "/"
 }
 
@@ -64,7 +64,8 @@ test "on a phone, the buttons fit, and a link that can't be copied is shown"
 
   tab.click("Copy link")
   expect not tab.is_visible(copied) and tab.copied() is none
-  expect tab.texts(css("#link")) == ["{page}?season=999&plan=summer&rival=hortensia&first=her"]
+  expect tab.texts(css("#link"))
+    == ["{page_address}?season=999&plan=summer&rival=hortensia&first=her"]
   expect fits_the_phone(tab.bounding_box(css("#link"))) and tab.is_focused(css("#link"))
   expect not tab.overflows_horizontally(css("#link"))
   tab.click("Close")
