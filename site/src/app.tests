@@ -3,6 +3,7 @@ import test_tabs { BrowserTab, css, open_tab, wait }
 import ./rules/gifts { Demand, Habit }
 import ./rules/samples
 import ./steps { begin_match, open_after, send }
+import ./windows { is_above, is_in_view, open_in, out_of_view }
 
 with test_tabs
 
@@ -39,22 +40,18 @@ test "the guide explains every demand and habit" {
 
 test "on a phone, the palace and the desk are both in view, and nothing is too wide" {
   set_time_limit(120s)
-  tab = open_tab("/")
-  tab.resize(360, 740)
-  tab.reload()
-  wait(2s)
-  (floor, desk) = (tab.bounding_box("Your palace"), tab.bounding_box(css(".desk")))
-  expect 0.0 <= floor.y and floor.y + floor.height <= desk.y and desk.y + desk.height <= 740.0
+  window = (360, 740)
+  tab = open_in(window, has_touch_screen: false, has_motion: true)
+  expect out_of_view(tab, window, ["#floor-you", ".desk"]) == []
+  expect is_above(tab, "#floor-you", ".desk")
   expect not tab.overflows_horizontally(css("html"))
 }
 
 test "in half of a laptop's screen, the desk doesn't hide the door, where the present waits" {
   set_time_limit(120s)
-  tab = open_tab("/")
-  tab.resize(640, 700)
-  tab.reload()
-  wait(2s)
-  expect not tab.bounding_box(css(".held")).overlaps(tab.bounding_box(css(".desk")))
+  window = (640, 700)
+  tab = open_in(window, has_touch_screen: false, has_motion: true)
+  expect is_in_view(tab, window, ".held")
 }
 
 test "a whole match can be played by following the dots" {

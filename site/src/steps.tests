@@ -30,7 +30,10 @@ pub fn open_after(
   first_sender: Queen = :rival,
 ) -> BrowserTab {
   tab = open_tab("/")
-  store_match(tab, record_of(moves, plan: plan, rival: rival, season: season, first_sender: first_sender))
+  store_match(
+    tab,
+    record_of(moves, plan: plan, rival: rival, season: season, first_sender: first_sender),
+  )
   tab.reload()
   tab
 }

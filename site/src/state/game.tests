@@ -2,10 +2,12 @@ import json
 import test_tabs { css, open_tab, wait }
 
 import ../rules/samples { exchanging, put }
-import ../steps { heading, held, open_after, place_giraffe, press_keys, send, status, store_match, stored_match, warning }
+import ../steps {
+  heading, held, open_after, place_giraffe, press_keys, send, status, store_match, stored_match,
+  warning,
+}
 
 with test_tabs
-
 
 test "nothing can be sent until the present is placed, and then only what hasn't been sent" {
   tab = open_tab("/")

@@ -1,57 +1,38 @@
-import test_tabs { BrowserTab, css, wait }
+import test_tabs { css, wait }
 
-import ../rules/exchange { Move }
 import ../rules/samples { exchanging, put }
-import ../steps { open_after, status, switch_to }
-import ../windows { borderline, extremes, is_in_view, open_in, out_of_view }
+import ../steps { status, switch_to }
+import ../windows { borderline, extremes, is_in_view, open_in, out_of_view, usual }
 
 with test_tabs
-
-// These are phones held both ways, parts of a laptop's screen, a tablet and a laptop.
-const usual_windows: List<(Int, Int)> = [
-  (320, 568), (375, 553), (412, 780), (667, 330), (844, 390), (640, 560), (700, 700), (960, 600),
-  (768, 950), (1280, 720),
-]
 
 // The cake has as much to say for itself as any gift, so the desk is at its tallest.
 test "in any window, your whole palace and the desk are in view while you place" {
   set_time_limit(120s)
-  (width, height) = each(usual_windows)
-  tab = open_in_window([:send(:cake)], width, height)
-  expect_in_view_with_the_desk(tab, "Your palace", height)
+  window = each(usual)
+  tab = open_in(window, moves: [:send(:cake)], has_touch_screen: false)
+  expect out_of_view(tab, window, ["#floor-you", ".desk"]) == []
+  expect not tab.overflows_horizontally(css("html"))
   tab.press("up")
   wait(1s)
-  expect_in_view_with_the_desk(tab, "Your palace", height)
+  expect out_of_view(tab, window, ["#floor-you", ".desk"]) == []
+  expect not tab.overflows_horizontally(css("html"))
 }
 
 test "in any window, the card that the keys choose is in view, and so is the desk" {
   set_time_limit(120s)
-  (width, height) = each(usual_windows)
-  tab = open_in_window(exchanging([put(:giraffe, 3, 3)]), width, height)
+  window = each(usual)
+  tab = open_in(window, moves: exchanging([put(:giraffe, 3, 3)]), has_touch_screen: false)
   tab.focus("Organ")
 
   // The first press goes round to the catalog's last row, and the second comes back to its first.
-  for key in ["left", "right"] {
+  for (key, card) in [("left", "#entry-parrot"), ("right", "#entry-organ")] {
     tab.press(key)
     wait(1s)
-    expect_in_view_with_the_desk(tab, css(".entry:has(:checked)"), height)
+    expect tab.count(css("{card} :checked")) == 1
+    expect out_of_view(tab, window, [card, ".desk"]) == []
+    expect not tab.overflows_horizontally(css("html"))
   }
-}
-
-fn open_in_window(moves: [Move], width: Int, height: Int) -> BrowserTab {
-  tab = open_after(moves)
-  tab.resize(width, height)
-  tab.set_reduced_motion(true)
-  tab.reload()
-  wait(1s)
-  tab
-}
-
-fn expect_in_view_with_the_desk(tab: BrowserTab, target: Str, height: Int) {
-  (box, desk) = (tab.bounding_box(target), tab.bounding_box(css(".desk")))
-  expect not box.overlaps(desk)
-  for part in [box, desk] { expect 0.0 <= part.y and part.y + part.height <= F64(height) }
-  expect not tab.overflows_horizontally(css("html"))
 }
 
 test "on a short upright phone, a finger can turn, place and send with no scrolling" {

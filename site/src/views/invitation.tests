@@ -3,7 +3,8 @@ import test_tabs { css, open_tab, wait }
 
 import ../rules/samples { put }
 import ../steps {
-  begin_match, cards_saying, heading, held, is_warned, open_after, place_giraffe, press_keys, send, store_match, warning,
+  begin_match, cards_saying, heading, held, is_warned, open_after, place_giraffe, press_keys, send,
+  store_match, warning,
 }
 import ../windows { extremes, is_in_view, open_in }
 

@@ -2,6 +2,7 @@ import test_tabs { css, open_tab }
 
 import ../rules/samples
 import ../steps { begin_match, heading, held, open_after, page_address, press_keys }
+import ../windows { is_in_view, open_in }
 
 with test_tabs
 
@@ -52,28 +53,28 @@ RefusingCopier is Copier {
 test "on a phone, the buttons fit, and a link that can't be copied is shown"
     with test_tabs, Copier = RefusingCopier {} {
   set_time_limit(120s)
-  tab = open_tab("/")
-  tab.resize(360, 640)
-  for target in ["New match", "Hortensia"] { tab.click(target) }
-  tab.type("Season number", "999")
-  tab.click("Begin")
+  window = (360, 640)
+  tab = open_in(window, has_touch_screen: false)
+  begin_match(tab, ["Hortensia"], season: "999")
+
+  // The page has scrolled a little way down, to your palace.
+  tab.scroll_by("Your palace", 0.0, -100.0)
   expect tab.texts(css("header .row > *"))
     == ["Season 999", "How to play", "New match", "Copy link"]
-  expect tab.bounding_boxes(css("header .row > *")).all(fits_the_phone)
+  for item in 1..=4 {
+    expect is_in_view(tab, window, "header .row > :nth-child({item})")
+  }
+
   expect not tab.overflows_horizontally(css("html"))
 
   tab.click("Copy link")
   expect not tab.is_visible(copied) and tab.copied() is none
   expect tab.texts(css("#link"))
     == ["{page_address}?season=999&plan=summer&rival=hortensia&first=her"]
-  expect fits_the_phone(tab.bounding_box(css("#link"))) and tab.is_focused(css("#link"))
+  expect is_in_view(tab, window, "#link") and tab.is_focused(css("#link"))
   expect not tab.overflows_horizontally(css("#link"))
   tab.click("Close")
   expect tab.count(css("dialog")) == 0 and tab.is_focused("Copy link")
-}
-
-fn fits_the_phone(box: test_tabs.BoundingBox) -> Bool {
-  0.0 <= box.x and box.x + box.width <= 360.0 and 0.0 <= box.y and box.y + box.height <= 640.0
 }
 
 test "on a small laptop, the buttons stay on the title's line" {
