@@ -3,7 +3,7 @@ import ../art/gift_art { GiftPicture }
 import ../rules/exchange { Exchange, Queen }
 import ../rules/gifts { Gift }
 import ../state/advice
-import ../state/choice
+import ../state/selection
 import ../state/game
 import ../words/demands
 import ../words/names
@@ -60,10 +60,10 @@ view Entry(gift: Gift) {
       name="gift"
       aria-label={names.title(gift)}
       aria-description={demands.summary(gift)}
-      checked={choice.gift == gift}
+      checked={selection.gift == gift}
       disabled={@absence is not none or not game.is_your_choice}
       on.change={
-        choice.pick(gift)
+        selection.pick(gift)
 
         // The browser would leave the card under the desk.
         Window.scroll_into_view("entry-{gift.name}")

@@ -5,7 +5,7 @@ import ../art/gift_art { GiftPicture, Parcel }
 import ../rules/gifts { Gift }
 import ../state/advice
 import ../state/aim
-import ../state/choice
+import ../state/selection
 import ../state/game
 import ../words/counsel
 import ../words/courtesies
@@ -76,9 +76,11 @@ view Choosing() {
   <h2>
     if @has_placed { "Return the compliment" } else { "Pay the first compliment" }
   </h2>
-  if choice.gift is some(gift) { <Present gift={gift}/> } else { <Wrapped/> }
-  <p role="status" class.risky={choice.gift is none and not @dangers.is_empty()}>
-    if advice.is_on and choice.gift is some(gift) and advice.places(:rival, gift) is some(count) {
+  if selection.gift is some(gift) { <Present gift={gift}/> } else { <Wrapped/> }
+  <p role="status" class.risky={selection.gift is none and not @dangers.is_empty()}>
+    if advice.is_on
+        and selection.gift is some(gift)
+        and advice.places(:rival, gift) is some(count) {
       {counsel.about_sending(count)}
     } else {
       {counsel.about_choosing(@dangers)}
@@ -88,7 +90,7 @@ view Choosing() {
     if @has_placed {
       <button on.click={game.take_back()}><Icon name={icons.undo_2}/>"Place again"</button>
     }
-    <button class="primary" disabled={choice.gift is none} on.click={choice.send()}>
+    <button class="primary" disabled={selection.gift is none} on.click={selection.send()}>
       "Send it"
     </button>
   </footer>
