@@ -1,18 +1,12 @@
 // A match's four choices, as the query of a link. People keep links, so no word here may change.
 import url { Param }
 
+import ./choices { Choices }
 import ./exchange { Queen }
 import ./plans { Plan }
 import ./record { Record }
 import ./rival { Rival }
 import ./seasons { Season }
-
-pub data Choices { season: Season?, plan: Plan, rival: Rival, first_sender: Queen }
-
-pub fn Choices.of(record: Record) -> Choices {
-  Record { season, plan, rival, first_sender, .. } = record
-  Choices { season, plan, rival, first_sender }
-}
 
 // What an address's query asks for.
 pub type Reading = no_link | unreadable | link(Choices)
@@ -33,15 +27,15 @@ fn season_word(season: Season?) -> Text {
 }
 
 // What follows the link's question mark.
-pub fn Choices.query(self) -> Text {
+pub fn query_for(choices: Choices) -> Text {
   claim never panics
   claim terminates
 
   url.build_query([
-    Param { name: "season", value: season_word(@season) },
-    Param { name: "plan", value: @plan.name },
-    Param { name: "rival", value: rival_word(@rival) },
-    Param { name: "first", value: sender_word(@first_sender) },
+    Param { name: "season", value: season_word(choices.season) },
+    Param { name: "plan", value: choices.plan.name },
+    Param { name: "rival", value: rival_word(choices.rival) },
+    Param { name: "first", value: sender_word(choices.first_sender) },
   ])
 }
 
@@ -96,7 +90,7 @@ spec fn spells(parts: [Param], choices: Choices) -> Bool {
 
 // A friend never gets another match, or a link that can't be read.
 pub proof fn a_copied_link_reads_back(record: Record) {
-  claim read(Choices.of(record).query()) is :link(choices)
+  claim read(query_for(record.choices())) is :link(choices)
     and choices.season == record.season
     and choices.plan == record.plan
     and choices.rival == record.rival

@@ -12,14 +12,14 @@ test "a link has the words that README.md gives for each choice" {
       "season=999&plan=folly&rival=hortensia&first=her",
     ),
   )
-  expect choices.query() == query and read(query) == :link(choices)
+  expect query_for(choices) == query and read(query) == :link(choices)
 }
 
 test "all 18,000 links read back as the choices that they were made from" {
   (plan, rival, first_sender) = (each(Plan.all), each(Rival.all), each(Queen.all))
   for number in 0..=999 {
     choices = Choices { season: Season.of(number), plan, rival, first_sender }
-    expect read(choices.query()) == :link(choices)
+    expect read(query_for(choices)) == :link(choices)
   }
 }
 
@@ -42,7 +42,7 @@ test "any other season is unreadable" {
 }
 
 test "a part that's missing, repeated, empty, in capitals or alone makes a link unreadable" {
-  whole = winter.query()
+  whole = query_for(winter)
   (name, value) =
     each(("season", "7"), ("plan", "winter"), ("rival", "brunhilde"), ("first", "you"))
   part = "{name}={value}"
@@ -62,7 +62,7 @@ test "only the link's own words will do, in lower case" {
     ("you", "YOU"),
     ("you", "rival"),
   )
-  expect read(winter.query().replace(right, wrong)) == :unreadable
+  expect read(query_for(winter).replace(right, wrong)) == :unreadable
 }
 
 test "a query with none of the four parts isn't a link" {

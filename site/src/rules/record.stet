@@ -1,6 +1,7 @@
-// A match as its settings and its moves. All else about it is worked out by playing them again.
+// A match as its choices and its moves. All else about it is worked out by playing them again.
 import json { Json }
 
+import ./choices { Choices }
 import ./exchange { Exchange, Move, Queen }
 import ./gifts { Gift }
 import ./plans { Plan }
@@ -8,7 +9,8 @@ import ./protocol { Situation }
 import ./rival { Rival, most_troublesome }
 import ./seasons { Deal, Season }
 
-// The defaults are those of a match that was saved before there was a choice.
+// This is what's saved, so the choices are fields of its own. The defaults are those of a match
+// that was saved before there were seasons.
 pub data Record {
   plan: Plan,
   rival: Rival,
@@ -21,19 +23,17 @@ pub data Record {
 pub Record is Json
 
 // If she sends first, a new match begins with her present already at your door.
-pub fn Record.new(
-  plan: Plan,
-  rival: Rival,
-  seed: Int,
-  season: Season? = none,
-  first_sender: Queen = :rival,
-) -> Record {
+pub fn Record.new(choices: Choices, seed: Int) -> Record {
   claim never panics
   claim terminates
-  claim result == Record { plan, rival, seed, season, first_sender, moves: result.moves }
-  claim if first_sender == :you { result.moves.is_empty() }
-  claim if first_sender == :rival {
-    deal = Deal(plan, season)
+  claim result.plan == choices.plan
+    and result.rival == choices.rival
+    and result.season == choices.season
+    and result.first_sender == choices.first_sender
+    and result.seed == seed
+  claim if choices.first_sender == :you { result.moves.is_empty() }
+  claim if choices.first_sender == :rival {
+    deal = Deal(choices.plan, choices.season)
     result.moves is [:send(first)] and deal.offers(first) and every other: Gift {
       if deal.offers(other) {
         deal.palace.places_for(first).size <= deal.palace.places_for(other).size
@@ -41,10 +41,15 @@ pub fn Record.new(
     }
   }
 
+  Choices { season, plan, rival, first_sender } = choices
   blank = Record { plan, rival, seed, season, first_sender, moves: [] }
   if first_sender == :you { return blank }
   gift = most_troublesome(blank.start()) else panic("the catalog starts full")
   Record { ..blank, moves: [:send(gift)] }
+}
+
+pub fn Record.choices(self) -> Choices {
+  Choices { season: @season, plan: @plan, rival: @rival, first_sender: @first_sender }
 }
 
 pub spec fn Record.opening(self) -> Situation {

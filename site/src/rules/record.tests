@@ -1,10 +1,11 @@
+import ./choices { for_a_first_visit }
 import ./samples { put, record_of }
 
 const giraffe = put(:giraffe, 3, 3)
 
-test "a new match keeps its settings, and has her first present at your door" {
+test "a new match keeps its choices, and has her first present at your door" {
   (plan, rival) = (each(Plan.all), each(Rival.all))
-  record = Record(plan, rival, 7)
+  record = Record(Choices { ..for_a_first_visit, plan, rival }, 7)
   expect (record.plan, record.rival, record.seed) == (plan, rival, 7)
 
   exchange = record.replay()
@@ -53,7 +54,7 @@ test "only your own placement can be taken back, and only until you've sent a gi
 
 test "if you send first, the turns are the other way round, and there's nothing to take back yet" {
   moves = samples.whole_catalog()
-  expect Record(:summer, :careless, 1, first_sender: :you) == yours_first([])
+  expect Record(Choices { ..for_a_first_visit, first_sender: :you }, 1) == yours_first([])
   for count, move in moves {
     record = yours_first(moves[..count])
     expect (record.with_your_move(move) is not none) == (count % 4 is (0 | 3))
@@ -79,7 +80,7 @@ test "a saved move that sends the heirloom or a sold-out gift is passed over" {
 }
 
 test "an heirloom can't be taken back, and doesn't put a match under way" {
-  record = Record(:summer, :careless, 1, season: 999, first_sender: each(Queen.all))
+  record = Record(Choices { ..for_a_first_visit, season: 999, first_sender: each(Queen.all) }, 1)
   expect record.replay().yours.displays.size == 1
   expect record.taken_back() is none and not record.replay().is_under_way()
 }
@@ -87,7 +88,7 @@ test "an heirloom can't be taken back, and doesn't put a match under way" {
 test "a save keeps its season and who sent first, and is unreadable if the season is impossible" {
   text =
     `{"plan":"summer","rival":"careless","seed":1,"moves":[],"season":999,"first_sender":"you"}`
-  record = Record(:summer, :careless, 1, season: 999, first_sender: :you)
+  record = Record(Choices { ..for_a_first_visit, season: 999, first_sender: :you }, 1)
   expect json.encode(record) == text and json.decode<Record>(text) == record
   expect json.try_decode<Record>(text.replace("999", each("0", "1000", "-3", "2.5", `"abc"`)))
     is none

@@ -3,13 +3,14 @@ import browser
 import router
 import widgets/toasts
 
-import ../rules/links { Choices }
+import ../rules/choices { Choices }
+import ../rules/links
 import ./game
 import ./honors
 
 fn own_address() -> Text { "{window.location.origin}{window.location.pathname}" }
 
-pub fn link_to_match() -> Text { "{own_address()}?{game.choices.query()}" }
+pub fn link_to_match() -> Text { "{own_address()}?{links.query_for(game.record.choices())}" }
 
 // A link's match waits here for your answer, if beginning it would end one that's under way.
 pub var offer: Choices? = none
@@ -31,8 +32,7 @@ task open_link {
 }
 
 pub fn accept_offer() {
-  Choices { season, plan, rival, first_sender } = @offer else return
-  if game.begin(plan, rival, season, first_sender) { drop_link() }
+  if @offer is some(choices) and game.begin(choices) { drop_link() }
 }
 
 // If the link stayed in the address, a reload would open it again.

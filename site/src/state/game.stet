@@ -2,25 +2,21 @@
 import storage
 import worker
 
-import ../rules/exchange { Move, Queen }
-import ../rules/links { Choices }
-import ../rules/plans { Plan }
+import ../rules/choices { Choices, for_a_first_visit }
+import ../rules/exchange { Move }
 import ../rules/record { Record }
-import ../rules/rival { Rival }
-import ../rules/seasons { Season }
 
-var first_match = Record(:summer, :careless, new_seed())
+var first_match = Record(for_a_first_visit, new_seed())
 live saved = storage.slot("match", @first_match)
 
 pub live record = @saved.value
 pub live exchange = @record.replay()
-pub live choices = Choices.of(@record)
 
 fn new_seed() -> Int { Random.below(1_000_000) }
 
 // Returns false, and catches up, if that would end a match that this tab didn't know was under way.
-pub fn begin(plan: Plan, rival: Rival, season: Season?, first_sender: Queen) -> Bool {
-  fresh = Record(plan, rival, new_seed(), season: season, first_sender: first_sender)
+pub fn begin(choices: Choices) -> Bool {
+  fresh = Record(choices, new_seed())
   was_warned = @is_under_way
   @saved.change(it => if was_warned or not it.replay().is_under_way() { it = copy fresh })
   @record == fresh

@@ -6,6 +6,7 @@ import ../steps {
   heading, held, open_after, place_giraffe, press_keys, send, status, store_match, stored_match,
   warning,
 }
+import ../rules/rival { Rival }
 
 with test_tabs
 
@@ -114,7 +115,7 @@ test "a tab that missed another's move can't unsend the gift, or send a second" 
 
 test "a rival who missed the start of a new match makes no move in it" {
   tab = open_after(exchanging([put(:giraffe, 3, 3)]) + [:send(:organ)])
-  newer = Record(:summer, :careless, 2)
+  newer = Record(for_a_first_visit, 2)
   store_match(tab, newer, is_heard: false)
   wait(5s)
   expect stored_match(tab) == newer

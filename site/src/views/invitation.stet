@@ -4,6 +4,7 @@ import widgets/dialog { Dialog }
 
 import ../art/cameo { Cameo }
 import ../art/room { Door, Room }
+import ../rules/choices { Choices }
 import ../rules/exchange { Queen }
 import ../rules/plans { Plan }
 import ../rules/rival { Rival }
@@ -26,7 +27,12 @@ pub view Invitation(on.close) {
     if @was_refused {
       Window.focus("season-number")
       Window.scroll_into_view("mistake")
-    } else if game.begin(@plan, @rival, season, @first_sender) {
+    } else if game.begin(Choices {
+      season,
+      plan: @plan,
+      rival: @rival,
+      first_sender: @first_sender,
+    }) {
       on.close()
     }
   }

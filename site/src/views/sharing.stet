@@ -3,7 +3,7 @@ import browser
 import widgets/dialog { Dialog }
 import widgets/toasts
 
-import ../rules/links { Choices }
+import ../rules/choices { Choices }
 import ../state/address
 import ../state/copier { Copier }
 import ../state/game
