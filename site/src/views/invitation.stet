@@ -14,86 +14,23 @@ import ../state/honors
 import ../words/names
 
 pub view Invitation(on.close) {
-  var rival = game.record.rival
-  var plan = game.record.plan
-  var first_sender = game.record.first_sender
-  var is_season = game.record.season is not none
-  var number: Text = game.record.season.map(season => "{season}") else ""
-  var was_refused = false
+  // The season that's chosen here is in `entry`, since what's typed may not be one.
+  var choices = game.record.choices()
+  live entry = season_entry()
 
   fn begin() {
-    season = if @is_season { read_season(@number) } else { none }
-    @was_refused = @is_season and season is none
-    if @was_refused {
-      Window.focus("season-number")
-      Window.scroll_into_view("mistake")
-    } else if game.begin(Choices {
-      season,
-      plan: @plan,
-      rival: @rival,
-      first_sender: @first_sender,
-    }) {
-      on.close()
-    }
-  }
-
-  fn choose(is_wanted: Bool) {
-    @is_season = is_wanted
-    @was_refused = false
-  }
-
-  fn draw() {
-    @number = "{draw_season(read_season(@number) else game.record.season)}"
-    choose(true)
+    if not @entry.validate() { return }
+    if game.begin(Choices { ..@choices, season: @entry.season }) { on.close() }
   }
 
   <Dialog class="invitation" aria-label="A new match" on.close={on.close()}>
     <form on.submit={begin()}>
       <div class="choices">
         <h2>"A new match"</h2>
-        <div class="options" role="radiogroup" aria-label="Rival">
-          for option in Rival.all { <RivalOption rival={option} chosen={edit @rival}/> }
-        </div>
-        <div class="options" role="radiogroup" aria-label="Floor plan">
-          for option in Plan.all {
-            <PlanOption plan={option} rival={@rival} chosen={edit @plan}/>
-          }
-        </div>
-        <div class="options" role="radiogroup" aria-label="Classic or a season">
-          <Choice group="game" is_chosen={not @is_season} on.choose={choose(false)}>
-            "Classic"
-          </Choice>
-          <Choice group="game" is_chosen={@is_season} on.choose={choose(true)}>"Season"</Choice>
-          <div class="numbering">
-            <input
-              id="season-number"
-              aria-label="Season number"
-              aria-invalid={@was_refused}
-              inputmode="numeric"
-              autocomplete="off"
-              placeholder="1 to {last_season}"
-              value={edit @number}
-              on.input={choose(true)}
-            />
-            <button type="button" on.click={draw()}>"Draw"</button>
-          </div>
-        </div>
-        if @was_refused {
-          <p class="mistake" id="mistake" role="alert">
-            "A season is a whole number from 1 to {last_season}."
-          </p>
-        }
-        <div class="options" role="radiogroup" aria-label="Who sends first">
-          for queen in [Queen.rival, Queen.you] {
-            <Choice
-              group="sender"
-              is_chosen={@first_sender == queen}
-              on.choose={@first_sender = queen}
-            >
-              if queen == :you { "You send first" } else { "She sends first" }
-            </Choice>
-          }
-        </div>
+        <RivalRow chosen={edit @choices.rival}/>
+        <PlanRow rival={@choices.rival} chosen={edit @choices.plan}/>
+        <SeasonRow entry={@entry}/>
+        <SenderRow chosen={edit @choices.first_sender}/>
       </div>
       <footer>
         if game.is_under_way {
@@ -106,6 +43,110 @@ pub view Invitation(on.close) {
   </Dialog>
 }
 
+view RivalRow(edit chosen: Rival) {
+  <div class="options" role="radiogroup" aria-label="Rival">
+    for rival in Rival.all {
+      name = names.queen_name(:rival, rival)
+      is_chosen = @chosen == rival
+      <RadioCard
+        name="rival"
+        aria-label={name}
+        checked={is_chosen}
+        autofocus={is_chosen}
+        on.change={@chosen = rival}
+      >
+        <Cameo queen={:rival} rival={rival} mood={if is_chosen { :smug } else { :serene }}/>
+        <b>{name}</b>
+        <small>{names.reputation(rival)}</small>
+      </RadioCard>
+    }
+  </div>
+}
+
+view PlanRow(rival: Rival, edit chosen: Plan) {
+  <div class="options" role="radiogroup" aria-label="Floor plan">
+    for plan in Plan.all {
+      name = names.plan_name(plan)
+      <RadioCard name="plan" aria-label={name} checked={@chosen == plan} on.change={@chosen = plan}>
+        <svg class="plan" viewBox={room.view_box} aria-hidden="true">
+          <Room plan={plan}/><Door plan={plan}/>
+        </svg>
+        <b>{name}</b>
+        if honors.has_beaten(rival, plan) {
+          <small class="honor {plan.name}"><Icon name={icons.crown}/>" Won"</small>
+        }
+      </RadioCard>
+    }
+  </div>
+}
+
+view SeasonRow(entry: season_entry) {
+  <div class="options" role="radiogroup" aria-label="Classic or a season">
+    <RadioCard name="game" checked={entry.is_classic} on.change={entry.choose_classic()}>
+      <b>"Classic"</b>
+    </RadioCard>
+    <RadioCard name="game" checked={not entry.is_classic} on.change={entry.choose_season()}>
+      <b>"Season"</b>
+    </RadioCard>
+    <div class="numbering">
+      <input
+        id="season-number"
+        aria-label="Season number"
+        aria-invalid={entry.was_refused}
+        inputmode="numeric"
+        autocomplete="off"
+        placeholder="1 to {last_season}"
+        value={entry.number}
+        on.input={entry.enter(value)}
+      />
+      <button type="button" on.click={entry.draw()}>"Draw"</button>
+    </div>
+  </div>
+  if entry.was_refused {
+    <p class="mistake" id="mistake" role="alert">
+      "A season is a whole number from 1 to {last_season}."
+    </p>
+  }
+}
+
+// What's been chosen and typed in the season's row. It starts as the current match's.
+helper season_entry() {
+  pub var is_classic = game.record.season is none
+  pub var number: Text = game.record.season.map(season => "{season}") else ""
+  pub var was_refused = false
+  pub live season: Season? = if @is_classic { none } else { read_season(@number) }
+
+  pub fn choose_classic() {
+    @is_classic = true
+    @was_refused = false
+  }
+
+  pub fn choose_season() {
+    @is_classic = false
+    @was_refused = false
+  }
+
+  pub fn enter(text: Str) {
+    @number = text
+    choose_season()
+  }
+
+  pub fn draw() {
+    enter("{draw_season(read_season(@number) else game.record.season)}")
+  }
+
+  // Returns false, and shows why, if a season is chosen and what's typed isn't one.
+  pub fn validate() -> Bool {
+    @was_refused = not @is_classic and @season is none
+    if @was_refused {
+      Window.focus("season-number")
+      Window.scroll_into_view("mistake")
+    }
+
+    not @was_refused
+  }
+}
+
 fn draw_season(other_than: Season?) -> Season {
   loop {
     drawn = 1 + Random.below(last_season)
@@ -113,46 +154,17 @@ fn draw_season(other_than: Season?) -> Season {
   }
 }
 
-view RivalOption(rival: Rival, edit chosen: Rival) {
-  live name = names.queen_name(:rival, rival)
-
-  <label>
-    <input
-      type="radio"
-      name="rival"
-      aria-label={@name}
-      checked={@chosen == rival}
-      autofocus={@chosen == rival}
-      on.change={@chosen = rival}
-    />
-    <Cameo queen={:rival} rival={rival} mood={if @chosen == rival { :smug } else { :serene }}/>
-    <b>{@name}</b>
-    <small>{names.reputation(rival)}</small>
-  </label>
-}
-
-view PlanOption(plan: Plan, rival: Rival, edit chosen: Plan) {
-  <label>
-    <input
-      type="radio"
-      name="plan"
-      aria-label={names.plan_name(plan)}
-      checked={@chosen == plan}
-      on.change={@chosen = plan}
-    />
-    <svg class="plan" viewBox={room.view_box} aria-hidden="true">
-      <Room plan={plan}/><Door plan={plan}/>
-    </svg>
-    <b>{names.plan_name(plan)}</b>
-    if honors.has_beaten(rival, plan) {
-      <small class="honor {plan.name}"><Icon name={icons.crown}/>" Won"</small>
+view SenderRow(edit chosen: Queen) {
+  <div class="options" role="radiogroup" aria-label="Who sends first">
+    for queen in [Queen.rival, Queen.you] {
+      <RadioCard name="sender" checked={@chosen == queen} on.change={@chosen = queen}>
+        <b>
+          if queen == :you { "You send first" } else { "She sends first" }
+        </b>
+      </RadioCard>
     }
-  </label>
+  </div>
 }
 
-view Choice(group: Literal, is_chosen: Bool, children: view(), on.choose) {
-  <label>
-    <input type="radio" name={group} checked={is_chosen} on.change={on.choose()}/>
-    <b>children()</b>
-  </label>
-}
+// The radio button covers its whole card, unseen, and gets the card's attributes.
+view RadioCard(children: view(), ...input) {<label><input type="radio" .../>children()</label>}
