@@ -7,6 +7,7 @@ import ./state/address
 import ./state/copier { BrowserCopier, Copier }
 import ./state/game
 import ./state/keys
+import ./state/rivals_turn  // Nothing calls this. Its task starts with the page.
 import ./views/catalog { Catalog }
 import ./views/desk { Desk }
 import ./views/guide { Guide }

@@ -1,6 +1,5 @@
 // The match that's being played. It's kept in the browser, and is the same in every tab.
 import storage
-import worker
 
 import ../rules/choices { Choices, for_a_first_visit }
 import ../rules/exchange { Move }
@@ -17,6 +16,10 @@ fn new_seed() -> Int { Random.below(1_000_000) }
 // Returns false, and catches up, if that would end a match that this tab didn't know was under way.
 pub fn begin(choices: Choices) -> Bool {
   fresh = Record(choices, new_seed())
+
+  // New match and a link's offer show their warning whenever this tab knows that a match is under
+  // way. So if it knows, you've been warned. If not, another tab may have moved since it last
+  // heard.
   was_warned = @is_under_way
   @saved.change(it => if was_warned or not it.replay().is_under_way() { it = copy fresh })
   @record == fresh
@@ -39,38 +42,8 @@ pub fn take_back() {
   if @record.taken_back() is some(earlier) { save_moves(@record, earlier.moves) }
 }
 
-// She pauses before each move, so that you can follow what she does.
-const rivals_pause = 1.2s
-
-task rivals_turn {
-  run while @exchange.turn == :rival and not @is_over
-  restart on @record
-
-  (has_worker, _) =
-    await all(() => await finds_worker_within(rivals_pause), () => await sleep(rivals_pause))
-  (seen, position) = (@record, @exchange)
-  from_worker = if has_worker {
-    await worker.run(() => seen.rival.next_move(position, seen.seed))
-  } else {
-    none
-  }
-
-  // Without a worker, she thinks on the page's own thread, and comes to the same move.
-  move = from_worker else seen.rival.next_move(position, seen.seed)
-  save_moves(seen, seen.moves + [move else panic("she always has a move on her turn")])
-}
-
-// A new worker has to fetch its script, which may never come. It's tried with a job that takes no
-// time, so that a slow device isn't mistaken for a stalled connection.
-fn finds_worker_within(time: Duration) -> Bool {
-  await race(
-    () => await worker.run(() => true) else false,
-    () => {
-      await sleep(time)
-      false
-    },
-  )
-}
+// Adds the move that the rival chose for the match as she had `seen` it.
+pub fn play_for_rival(seen: Record, move: Move) { save_moves(seen, seen.moves + [move]) }
 
 // Does nothing if another tab has moved since the match was `seen`.
 fn save_moves(seen: Record, moves: List<Move>) {
