@@ -1,13 +1,3 @@
-test "an outline is measured from the square that the gift is held by" {
-  expect Gift.peacock.shape().map(part => (part.x, part.y)) == [(-1, 0), (0, 0), (1, 0), (0, 1)]
-  expect Gift.cheese.shape().map(part => (part.x, part.y)) == [(0, -1), (-1, 0), (0, 0)]
-}
-
-test "the giraffe's top is its head, and the organ's is its whole back" {
-  expect Gift.giraffe.top() == [Offset { x: 0, y: -1 }]
-  expect Gift.organ.top().map(part => (part.x, part.y)) == [(-1, 0), (0, 0), (1, 0)]
-}
-
 // This is why trying a gift on every square of the grid tries every position that it could have.
 test "every gift covers the square that it's held by" {
   gift = each(Gift.all)
@@ -40,9 +30,10 @@ test gifts_that_need {
 
 fn pairs(parts: [Offset]) -> List<(Int, Int)> { parts.map(part => (Int(part.x), Int(part.y))) }
 
-// The gift's top row, and then the rest of it.
+// The gift's top row, and then the rest of it, measured from the square that it's held by.
 fn top_and_rest(gift: Gift) -> (List<(Int, Int)>, List<(Int, Int)>) {
-  (pairs(gift.top()), pairs(gift.shape().filter(part => not gift.top().has(part))))
+  expect gift.shape()[..gift.top().size] == gift.top()
+  (pairs(gift.top()), pairs(gift.shape()[gift.top().size..]))
 }
 
 test top_and_rest {
