@@ -1,17 +1,41 @@
 # With the Queen's Compliments
 
-A game in a web page. You and a rival queen exchange awkward presents, all of which must be displayed, until one palace has no acceptable place for the latest. Then the footmen show why, and the thank-you letters go out.
+This is a game for one player, in a web page. You and a rival queen exchange awkward presents, all of which must be displayed. You win by sending her one that has no acceptable place in her palace, before she does the same to you. Then the footmen show why it fits nowhere, and the thank-you letters go out.
 
-Each turn, move your present over your palace and click to put it down. Right-click or press the key that types R to turn it. The arrow keys move it too, and Enter then puts it down. A finger works as well. Then choose something from the catalog, and send it back. The numbers on each gift count its places in each palace, and you can switch that advice off. **New match** offers three rivals and three floor plans, Classic or a numbered season, and who sends first. **Copy link** gives you a link that opens the same match for a friend. The match and your victories are kept in the browser.
+## Running it
 
-It's written in Stet, whose pages are experimental. It has been tried only in Chromium. These commands need Node 22.15 or later.
+The game is written in Stet, whose pages are experimental, and it has been tried only in Chromium. You need `stet` and Node 22.15 or later. Run these commands in this folder.
 
-    stet run --watch       # serves it, and prints its address
+    stet run --watch       # serves the page, and prints its address
     stet test --scripts    # runs the tests, some of them in Chromium
     stet prove             # proves the claims
     stet release           # writes the site to site/dist
 
+## A first turn
+
+Run `stet run --watch`, and open the address that it prints, which is http://127.0.0.1:8080. If you've played there before, use a private window.
+
+The page shows your palace, hers, and the catalog of gifts. It also shows the *desk*, which is the cream card that says what's happening and has the buttons for your turn. On a laptop, the desk is between the palaces.
+
+1. The desk says "She has sent you a giraffe". The giraffe is waiting at your door.
+2. Press the left arrow, and then the up arrow. The giraffe's head is now under the blue dome, and the desk says "That will do."
+3. Press Enter to put it down. The desk says "Return the compliment".
+4. Click **Organ** in the catalog. The desk says "She has 17 places for it."
+5. Click **Send it**. She finds the organ a place, and a few seconds later the desk says "She has sent you a chandelier". It's your turn again.
+
+## The controls
+
+| To | With a mouse | With the keys | With a finger |
+|-|-|-|-|
+| Move your present | Point at your palace | Press the arrow keys | Touch or drag it in your palace |
+| Turn it | Right-click | Press the key that types R | Tap **Turn it** |
+| Put it down | Click | Press Enter | Tap **Place it here** |
+
+The two numbers on each gift in the catalog count its places in your palace and in hers. They're part of the **Chamberlain's advice**, which you can switch off.
+
 ## The rules
+
+On each turn, you place the present that you've received, and then send one back from the catalog.
 
 - A gift stands on the floor, on no other gift, beside a square that guests can walk to from the door. No step is diagonal.
 - It may also demand a wall behind it, the dome above it, sunlight, warmth, coolness, quiet, or safety from hungry gifts. **How to play** defines each one, and lists the gifts that it applies to.
@@ -33,13 +57,21 @@ It's written in Stet, whose pages are experimental. It has been tried only in Ch
 | Noisy | organ, elephant, cannon, clock, parrot |
 | Hungry | giraffe, elephant, crocodile, poet |
 
-Either queen may send first. Gifts turn but don't flip, and you may place your present again until you've sent one back. If the whole catalog finds a place, it's a truce. The rivals differ only in how well they arrange their own palaces.
+Gifts turn but don't flip, and you may place your present again until you've sent one back. If the whole catalog finds a place, it's a truce.
 
 When a present is refused for want of a path, the floor marks every bare square that guests then couldn't reach, even one that was out of reach already, and runs no carpet there.
 
+### A new match
+
+A match has four *choices*: one of three rivals, one of three floor plans, Classic or a numbered season, and which queen sends first. The rivals differ only in how well they arrange their own palaces. A victory counts for its rival and floor plan, whatever the season and whoever sent first.
+
+**New match** opens on the current match's choices. With a season chosen, anything but a season's number gets a message, which is scrolled into view, and nothing begins. **Draw** picks a different number at random.
+
+A match is *under way* from when you've placed or sent something until it's over. Neither **Begin** nor a link ends such a match until the page's warning has been in view, and you can keep the match instead. In a short window, New match's choices scroll, and the warning stays put beside the buttons.
+
 ### Seasons
 
-In **Classic**, the palaces start empty and the catalog has all twenty gifts. A **season** is numbered from 1 to 999, and deals them out:
+In **Classic**, the palaces start empty and the catalog has all twenty gifts. A **season** has a whole number from 1 to 999, and deals them out:
 
 - One is the *heirloom*. It stands in both palaces from the start, in the same position and rotation, and is on display like any other gift. It never moves, and the letters thank nobody for it.
 - Four are *sold out*.
@@ -47,11 +79,9 @@ In **Classic**, the palaces start empty and the catalog has all twenty gifts. A 
 
 The deal depends only on the number and the floor plan, so a friend can play the same one. A number deals the same gifts on every plan, and only the heirloom's place differs. On each plan, no two numbers give the same deal, and every gift is the heirloom in some seasons and sold out in others.
 
-**New match** opens on the current match's choices. With a season chosen, anything but a whole number from 1 to 999 gets a message, which is scrolled into view, and nothing begins. **Draw** picks a different number at random. A victory counts for its rival and floor plan, whatever the season and whoever sent first.
-
 ### Links
 
-**Copy link** works at every stage, and changes nothing in the match. If the browser refuses to copy, the page shows the link instead. It's the page's own address, followed by the match's four choices and nothing else:
+**Copy link** gives you a link that opens the same match for a friend. It works at every stage, and changes nothing in the match. If the browser refuses to copy, the page shows the link instead. The link is the page's own address, followed by the match's four choices and nothing else:
 
     ?season=7&plan=winter&rival=brunhilde&first=you
 
@@ -63,18 +93,18 @@ The deal depends only on the number and the floor plan, so a friend can play the
 | `first` | `her`, or `you` for whoever opens the link |
 
 - Opening a link begins that match, and your victories stay. It carries no moves, and the rival needn't arrange her palace the same way twice.
-- If a match is under way, the page warns you first, as New match does, and you can keep it. That's so even if it has the link's own choices.
+- The warning about a match that's under way comes even if that match has the link's own choices.
 - The parts may come in any order, and parts with other names are ignored. An address with none of the four isn't a link.
 - If one of the four is missing, repeated or has any other value, even a word in capitals, the page says that the link can't be read. Nothing that's saved changes.
 - Once a link has been opened, declined or found unreadable, it leaves the address bar, so a reload goes on with your match.
 
 ### Saving
 
-A saved match is its choices and a list of moves. Any move that's unlawful is passed over, such as one that sends a gift from outside the catalog. A save with an impossible season is unreadable. A first visit, and a match that was saved before there were seasons, is Classic with her sending first. **Place again** drops your last placement, along with whatever was passed over after it, and never lifts the heirloom.
+The match and your victories are kept in the browser. A saved match is its choices and a list of moves. Any move that's unlawful is passed over, such as one that sends a gift from outside the catalog. A save with an impossible season is unreadable, and if a save can't be read, a new match begins. A first visit, and a match that was saved before there were seasons, is Classic with her sending first. **Place again** drops your last placement, along with whatever was passed over after it, and never lifts the heirloom.
 
-All your tabs share one match. A move in a tab that has fallen behind only brings it up to date. A match is under way from when you've placed or sent something until it's over, and neither **Begin** nor a link ends such a match until its warning has been in view. In a short window, New match's choices scroll, and the warning stays put beside the buttons.
+All your tabs share one match. A move in a tab that has fallen behind only brings it up to date.
 
-**A limit:** the match is kept in local storage, so a browser that's killed may lose its last moves and victories.
+The page uses local storage, so a browser that's killed may lose its last moves and victories.
 
 ### On screen
 
@@ -86,7 +116,7 @@ The page fits any window of at least **320 by 454**, or at least **568 by 320**.
 
 ### The network
 
-Once the page has loaded, a match can be played to its end without the network. The rival thinks in a worker, whose script the page fetches. If that isn't ready by the end of her usual pause, she thinks on the page's own thread, which holds the page still meanwhile, and makes the same move. So a bad connection doesn't delay her, and she answers within ten seconds.
+Once the page has loaded, a match can be played to its end without the network. The rival thinks in a worker, whose script the page fetches. If that isn't ready by the end of her usual pause, she thinks on the page's own thread, which holds the page still meanwhile, and makes the same move. So a bad connection doesn't delay her. She answers within ten seconds, though a very slow device may take longer.
 
 ## What's proved
 
@@ -129,28 +159,31 @@ Once the page has loaded, a match can be played to its end without the network. 
 
 The proofs stop at the edge of site/src/rules, leave out the carpet and the marks of noise and hunger in its survey.stet, and wouldn't notice a different catalog or floor plan.
 
-- What the proofs take as given: each gift's shape, top row, demands and habits, how far a habit reaches and whom it offends, the floor plans and their walls, and where a turned shape lands on the floor.
-- That no two numbers give the same deal, that every gift is the heirloom in some seasons and sold out in others, and that no deal has changed since seasons came in. The tests try all 999 numbers on all three plans.
-- Reading and drawing a season's number, reading old saves, when a match counts as under way, and New match's warning before it ends one.
-- What the page does with a link: copying it, beginning its match, warning first, taking it out of the address, and saving nothing if it can't be read. The tests stand in for a browser that refuses to copy.
-- That the rest of the page never crashes, which includes the carpet, the letters and the pictures.
-- That the page asks the rules the right question, and shows their answer. That includes the wording of objections and reasons, the counts and dots, the cards, the carpet and the other marks on a floor, when floor is shown as cut off, the squares that a gift is drawn on, the slider through a defeat, and the letters. No test checks that a drawing looks like its gift.
-- Which reason is given for a placement that has several faults, and the order of the reasons.
-- The mouse, touch, keys and buttons, keeping the match and your victories in the browser, and playing in two tabs.
-- What's in view, in some thirty windows, which include the smallest and those on both sides of each change of layout. Phones are emulated, and have Chromium's fonts and no on-screen keyboard.
-- That she plays the same match on six kinds of bad connection, and that what's chosen is marked in a light and a dark contrast theme. The scripts in test/ try these on the built site.
-- That the better rivals place their gifts better, which is checked in two positions.
+- The tests check what the proofs take as given. That's each gift's shape, top row, demands and habits, how far a habit reaches and whom it offends, the floor plans and their walls, and where a turned shape lands on the floor.
+- They try all 999 seasons on all three plans. They check that no two numbers give the same deal, that every gift is the heirloom in some seasons and sold out in others, and that no deal has changed since seasons came in.
+- They cover reading and drawing a season's number, reading old saves, when a match counts as under way, and New match's warning before it ends one.
+- They follow what the page does with a link, which is to copy it, begin its match, warn first, take it out of the address, and save nothing if it can't be read. A fake stands in for a browser that refuses to copy.
+- They look for crashes in the rest of the page, which includes the carpet, the letters and the pictures.
+- They check that the page asks the rules the right question, and shows their answer. That includes the wording of objections and reasons, the counts and dots, the cards, the carpet and the other marks on a floor, when floor is shown as cut off, the squares that a gift is drawn on, the slider through a defeat, and the letters. No test checks that a drawing looks like its gift.
+- They check which reason is given for a placement that has several faults, and the order of the reasons.
+- They use the mouse, touch, keys and buttons, keep the match and your victories in the browser, and play in two tabs. One of them plays the first turn above.
+- They check what's in view in some thirty windows, which include the smallest and those on both sides of each change of layout. Phones are emulated, and have Chromium's fonts and no on-screen keyboard.
+- The scripts in test/ try the built site. They check that she plays the same match on six kinds of bad connection, and that what's chosen is marked in a light and a dark contrast theme.
+- In two positions, a test checks that the better rivals place their gifts better.
 
-No rule of the game is left to a check at run time. Saved text is checked as it's read, and if it can't be read, a new match begins.
+No rule of the game is left to a check at run time. Saved text is checked as it's read.
 
 ## The code
 
-| In site/src | |
+| In site/src | What it has |
 |-|-|
 | rules/ | The game, the seasons, the rival and links, as plain functions with their claims |
-| state/ | The page's vars: the saved match, the address, where you're aiming, and the advice |
+| state/ | The page's vars and tasks: the saved match, the rival's turn, the address, where you're aiming, and the advice |
 | views/ | The parts of the page, each with its styles |
+| layouts.css | The page's three layouts, and the windows that each applies to |
 | art/ | The gifts, the rooms and the queens, in SVG |
 | words/ | Names, explanations and insults |
+
+Each module's tests are beside it, in a .tests file. The page tests share their steps in steps.tests, their windows and the meaning of "in view" in windows.tests, and their sample matches in rules/samples.tests.
 
 The page uses Stet's look, icons, dialogs, toasts, tooltips and shortcuts. It leaves out extra/data_table, since the catalog is a set of pictures to choose from, and the reasons for a defeat are a few buttons in a fixed order. Only links get toasts, since any other message belongs on the desk, beside the present, or beside the field that it's about. It doesn't need extra/undo, since the one step that can be taken back is just the last lawful move.

@@ -2,7 +2,7 @@ import test_tabs { BrowserTab, css, open_tab, wait }
 
 import ./rules/gifts { Demand, Habit }
 import ./rules/samples
-import ./steps { begin_match, open_after, send }
+import ./steps { begin_match, heading, open_after, press_keys, send, status }
 import ./windows { is_above, is_in_view, open_in, out_of_view }
 
 with test_tabs
@@ -11,6 +11,20 @@ test "the page opens on two empty palaces" {
   tab = open_tab("/")
   expect tab.texts(css(".realm h2")) == ["Queen Adelaide (you)", "Queen Philippa"]
   expect tab.count(css(".floor")) == 2 and tab.count(css(".display")) == 0
+}
+
+test "the first turn goes as README.md says" {
+  tab = open_tab("/")
+  expect heading(tab) == "She has sent you a giraffe"
+  press_keys(tab, "left up")
+  expect status(tab) == "That will do."
+  tab.press("enter")
+  expect heading(tab) == "Return the compliment"
+  tab.click("Organ")
+  expect status(tab) == "She has 17 places for it."
+  tab.click("Send it")
+  wait(3s)
+  expect heading(tab) == "She has sent you a chandelier"
 }
 
 // The floor has 61 squares, of which the harp takes six and the cheese three.

@@ -18,8 +18,7 @@ pub fn begin(choices: Choices) -> Bool {
   fresh = Record(choices, new_seed())
 
   // New match and a link's offer show their warning whenever this tab knows that a match is under
-  // way. So if it knows, you've been warned. If not, another tab may have moved since it last
-  // heard.
+  // way. So if it knows, you've been warned. If not, it may have missed another tab's moves.
   was_warned = @is_under_way
   @saved.change(it => if was_warned or not it.replay().is_under_way() { it = copy fresh })
   @record == fresh
